@@ -1,0 +1,21 @@
+# Notes
+
+## Open questions about the spec
+- **Where is the marker of a job that involves no old system?** The spec says that every committed
+  job has one. Here the last system that the job names plays the old package's part: it commits at
+  once and keeps the marker. So the coordinator never decides a job itself.
+- **Which second system cannot prepare?** The spec refuses jobs with two, but names only one. Here
+  the office also has `hallmarks`, an old hallmark register.
+- **How is a late invoice made impossible?** Here the old package keeps at most one marker for each
+  job, as a unique key would, and saves an invoice and its marker in one local transaction. To block
+  a job is to save an abort marker in that place. A package that can't do both would be unsafe.
+
+## Rules that must always hold
+1. No job is committed in one system and aborted in another.
+2. A job commits everywhere exactly when its commit marker exists. An invoice is never saved without
+   that marker, nor the marker without the invoice.
+3. A missing marker permits an abort only after a late invoice has been made impossible.
+4. A job that involves two systems that cannot prepare is refused before anything changes.
+5. What's decided stays decided, whatever crashes and whatever arrives late or twice.
+6. The outcome that's printed for a job is what happened in every one of its systems.
+7. Once the nodes are up and messages get through, every accepted job finishes.
