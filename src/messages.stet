@@ -1,0 +1,20 @@
+// What the coordinator and the systems say to each other. The systems never talk among themselves.
+import ./plans { System }
+
+pub type JobName = Text
+
+pub type Outcome = commit | abort
+
+pub type Request =
+  | prepare          // Asks a preparer to promise that it can commit.
+  | finish(Outcome)  // Tells a preparer what the marker says.
+  | commit_now       // Asks the keeper to save its work, such as an invoice, and a commit marker.
+  | search           // Asks the keeper for its marker.
+  | block            // Asks the keeper to save an abort marker, unless it has a marker already.
+
+pub type Reply = promised | declined | finished | marker(Outcome) | no_marker
+
+pub type Body = request(Request) | reply(Reply)
+
+// A request goes from the coordinator to `system`, and a reply goes the other way.
+pub data Message { job: JobName, system: System, body: Body }
