@@ -1,0 +1,86 @@
+// The coordinator's disk and memory. It saves no decision: an outcome is saved only for the record,
+// after every system has carried it out.
+import ./messages { JobName, Message, Outcome, Reply }
+import ./phases { Phase }
+import ./plans { Plan, System, has_two_holdouts }
+
+// How long a job may go undecided before the coordinator blocks it, to free its preparers.
+pub const patience = 1s
+
+pub data Progress { plan: Plan, phase: Phase }
+
+type ClosedJob { plan: Plan, outcome: Outcome }
+
+pub type Coordinator {
+  open: Map<JobName, Plan>,         // on disk
+  closed: Map<JobName, ClosedJob>,  // on disk
+  phases: Map<JobName, Phase>,      // in memory
+}
+
+pub fn Coordinator.new() -> Coordinator {
+  Coordinator { open: Map(), closed: Map(), phases: Map() }
+}
+
+// Returns none if the job was never accepted.
+pub fn Coordinator.progress(self, job: Str) -> Progress? {
+  if @closed.get(job) is some(closed) {
+    return Progress { plan: closed.plan, phase: :done(closed.outcome) }
+  }
+
+  // This is the recovery rule. If a crash has wiped a job's phase, search for its marker.
+  Progress { plan: try @open.get(job), phase: @phases.get(job) else :searching }
+}
+
+pub fn Coordinator.open_jobs(self) -> List<JobName> { @open.keys() }
+
+// Saves a new job's plan, and returns the requests to send.
+pub fn Coordinator.submit(edit self, job: Str, systems: [System]) -> List<Message> {
+  require @progress(job) is none
+
+  claim fails == (systems.is_empty() or has_two_holdouts(systems))
+  claim if fails { identical(self, old self) }
+
+  plan = Plan.for_systems(systems)
+  @phases[job] = Phase.first(plan)
+  @open[job] = plan
+  @unanswered(job)
+}
+
+// Returns only the requests that the reply makes new. Repeating the others is left to `time_out`.
+pub fn Coordinator.receive(edit self, job: Str, sender: System, reply: Reply) -> List<Message> {
+  Progress { plan, phase } = @progress(job) else panic("systems reply only about accepted jobs")
+  already_sent = @unanswered(job)
+  @enter(job, plan, phase.after_reply(plan, sender, reply))
+  @unanswered(job).filter(message => not already_sent.has(message))
+}
+
+// Returns the requests to send for a job that has taken `waited` since it was submitted or
+// recovered.
+pub fn Coordinator.time_out(edit self, job: Str, waited: Duration) -> List<Message> {
+  if waited >= patience and @progress(job) is some(Progress { plan, phase }) {
+    @enter(job, plan, phase.after_giving_up())
+  }
+
+  @unanswered(job)
+}
+
+pub fn Coordinator.crash(edit self) { @phases = Map() }
+
+fn Coordinator.enter(edit self, job: Str, plan: Plan, take phase: Phase) {
+  if phase is :done(outcome) {
+    @closed[job] = ClosedJob { plan, outcome }
+    @open.swap_remove(job)
+    @phases.swap_remove(job)
+  } else {
+    @phases[job] = phase
+  }
+}
+
+fn Coordinator.unanswered(self, job: Str) -> List<Message> {
+  Progress { plan, phase } = @progress(job) else return []
+  System.all.filter_map(system => Message {
+    job,
+    system,
+    body: :request(try phase.request_for(plan, system)),
+  })
+}

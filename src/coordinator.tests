@@ -1,0 +1,62 @@
+import ./messages { Request }
+
+fn ask(system: System, request: Request) -> Message {
+  Message { job: "ring", system, body: :request(request) }
+}
+
+fn preparing_ring() -> Coordinator {
+  var coordinator = Coordinator()
+  expect coordinator.submit("ring", [:gold, :workshop, :invoicing])
+    == [ask(:gold, :prepare), ask(:workshop, :prepare)]
+  coordinator
+}
+
+fn committing_ring() -> Coordinator {
+  var coordinator = preparing_ring()
+  expect coordinator.receive("ring", :gold, :promised).is_empty()
+  expect coordinator.receive("ring", :workshop, :promised) == [ask(:invoicing, :commit_now)]
+  coordinator
+}
+
+test "a commit marker commits the preparers, and then the job is closed" {
+  var coordinator = committing_ring()
+  expect coordinator.receive("ring", :invoicing, :marker(:commit))
+    == [ask(:gold, :finish(:commit)), ask(:workshop, :finish(:commit))]
+  expect coordinator.receive("ring", :gold, :finished).is_empty()
+  expect coordinator.open_jobs() == ["ring"]
+  expect coordinator.receive("ring", :workshop, :finished).is_empty()
+
+  coordinator.crash()
+  expect coordinator.open_jobs().is_empty()
+  expect coordinator.progress("ring")?.phase == :done(:commit)
+}
+
+test "one promise that arrives twice isn't two promises" {
+  var coordinator = preparing_ring()
+  for _ in 0..2 {
+    expect coordinator.receive("ring", :gold, :promised).is_empty()
+  }
+
+  expect coordinator.time_out("ring", 100ms) == [ask(:workshop, :prepare)]
+}
+
+test "after a crash it searches, then blocks, and only then aborts" {
+  var coordinator = committing_ring()
+  coordinator.crash()
+  expect coordinator.time_out("ring", 0s) == [ask(:invoicing, :search)]
+  expect coordinator.receive("ring", :invoicing, :no_marker) == [ask(:invoicing, :block)]
+  expect coordinator.receive("ring", :invoicing, :no_marker).is_empty()
+  expect coordinator.receive("ring", :invoicing, :marker(:abort))
+    == [ask(:gold, :finish(:abort)), ask(:workshop, :finish(:abort))]
+}
+
+test "a job that a preparer declines is blocked too" {
+  var coordinator = preparing_ring()
+  expect coordinator.receive("ring", :gold, :declined) == [ask(:invoicing, :block)]
+}
+
+test "a silent keeper is asked again for a second, and then asked to block" {
+  var coordinator = committing_ring()
+  expect coordinator.time_out("ring", 999ms) == [ask(:invoicing, :commit_now)]
+  expect coordinator.time_out("ring", 1s) == [ask(:invoicing, :block)]
+}
