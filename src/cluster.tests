@@ -1,0 +1,101 @@
+// Visits every state that one job can reach, by any order of deliveries, timeouts and crashes.
+import ./messages { Outcome }
+import ./phases { Phase }
+
+const job = "ring"
+
+type Step = deliver(Message, is_willing: Bool) | time_out(Duration) | crash
+
+// A Cluster's state, as a key. `sent` has a bit for each message.
+data Snapshot { phase: Phase?, records: List<Record>, sent: u64 }
+
+fn Cluster.possible_steps(self) -> List<Step> {
+  var steps: List<Step> = [:crash, :time_out(0s), :time_out(1h)]
+  for message in @sent {
+    steps.extend([:deliver(message, true), :deliver(message, false)])
+  }
+
+  steps
+}
+
+fn Cluster.after(take self, step: Step) -> Cluster {
+  match step {
+    :deliver(message, is_willing) => _ = @deliver(message, is_willing)
+    :time_out(waited) => _ = @time_out(job, waited)
+    :crash => @crash_coordinator()
+  }
+
+  self
+}
+
+fn Cluster.snapshot(self, edit bits: Map<Message, Int>) -> Snapshot {
+  var sent: u64 = 0
+  for message in @sent {
+    next_bit = bits.size
+    sent |= 1 << bits.get_or_insert(message, next_bit)
+  }
+
+  Snapshot {
+    phase: @coordinator.progress(job)?.phase,
+    records: System.all.map(system => @record(job, system)),
+    sent,
+  }
+}
+
+// Lets the job finish with no more faults, after a single round of retries.
+fn Cluster.healed(take self) -> Cluster {
+  var in_flight = @time_out(job, 0s)
+  while in_flight.pop() is some(message) { in_flight.append(@deliver(message, true)) }
+  self
+}
+
+fn check_state(cluster: Cluster, systems: [System]) -> Outcome {
+  healed = cluster.healed()
+  some(:done(outcome)) = healed.coordinator.progress(job)?.phase else panic("the job is stuck")
+  expect System.all.filter_map(system => healed.record(job, system).marker) == [outcome]
+
+  for system in System.all {
+    work = cluster.record(job, system).work
+    final_work = healed.record(job, system).work
+    if work is :committed | :aborted { expect final_work == work }
+    if systems.has(system) {
+      expect final_work == if outcome is :commit { :committed } else { :aborted }
+    } else {
+      expect final_work == :untouched
+    }
+  }
+
+  outcome
+}
+
+fn explore(systems: [System]) {
+  var start = Cluster()
+  _ = start.submit(job, systems)
+
+  var pending: List<Cluster> = [start]
+  var seen = Set<Snapshot>(), bits = Map<Message, Int>(), outcomes = Set<Outcome>()
+  while pending.pop() is some(cluster) {
+    outcomes.add(check_state(cluster, systems))
+    for step in cluster.possible_steps() {
+      next = cluster.after(step)
+      if seen.add(next.snapshot(edit bits)) { pending.push(next) }
+    }
+  }
+
+  expect outcomes.size == 2
+}
+
+test "from every state, the spec's job can finish, and ends everywhere as its marker says" {
+  explore([:gold, :workshop, :invoicing])
+}
+
+test "so can a job with no holdout, or with no preparer" {
+  explore([:gold, :workshop])
+  explore([:hallmarks])
+}
+
+test "a refused job leaves no trace" {
+  var cluster = Cluster()
+  expect cluster.submit(job, [:gold, :invoicing, :hallmarks]) fails :two_holdouts(_, _)
+  expect cluster == Cluster()
+}
