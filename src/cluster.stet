@@ -1,16 +1,42 @@
 // All of the nodes, and every step that a network or a crash can make them take. There's no clock
 // here: a message that has been sent may be delivered at any later step, any number of times, or
 // never. Each step returns the messages that it sends.
-import ./coordinator { Coordinator }
-import ./messages { Message }
-import ./participant { Participant, Record }
-import ./plans { System }
+part guarantees, safety
+
+import ./coordinator { Coordinator, Progress }
+import ./messages { Body, JobName, Message, Outcome, Reply, Request }
+import ./participant { Participant, Record, finished_work }
+import ./phases { Phase }
+import ./plans { Plan, System, has_two_holdouts }
 
 pub type Cluster {
   pub readonly coordinator: Coordinator,
   participants: List<Participant>,
   sent: Set<Message>,
 } where participants.size == System.all.size
+  // The nodes agree about each job.
+  claim every job: JobName {
+    is_sound(@coordinator.progress(job), records_of(@participants, job))
+  }
+  // Every message that was ever sent is still safe to deliver.
+  claim every message in @sent {
+    @coordinator.progress(message.job) is some(progress)
+      and is_justified(
+        message.body,
+        message.system,
+        progress.plan,
+        records_of(@participants, message.job),
+      )
+  }
+  // A marker, a commit and an abort are never undone, and an accepted job keeps its plan.
+  claim every method {
+    every job: JobName {
+      ((old self).plan(job) is none or @plan(job) == (old self).plan(job))
+        and every system: System {
+          keeps_decisions((old self).record(job, system), @record(job, system))
+        }
+    }
+  }
 
 pub fn Cluster.new() -> Cluster {
   Cluster {
@@ -24,7 +50,27 @@ pub fn Cluster.record(self, job: Str, system: System) -> Record {
   @participants[Int(system)].record(job)
 }
 
+pub fn Cluster.plan(self, job: Str) -> Plan? { @coordinator.progress(job)?.plan }
+
+pub fn Cluster.involves(self, job: Str, system: System) -> Bool {
+  @plan(job) is some(plan) and plan.involves(system)
+}
+
+pub fn Cluster.marker(self, job: Str) -> Outcome? { @record(job, (try @plan(job)).keeper).marker }
+
+// Returns none until the coordinator has heard that every system has finished the job.
+pub fn Cluster.outcome(self, job: Str) -> Outcome? {
+  if @coordinator.progress(job)?.phase is some(:done(outcome)) { outcome } else { none }
+}
+
 pub fn Cluster.submit(edit self, job: Str, systems: [System]) -> List<Message> {
+  // A job with two systems that can't prepare is refused, and then nothing is saved or sent.
+  claim fails == (systems.is_empty() or has_two_holdouts(systems))
+  claim if fails { identical(self, old self) }
+  claim if succeeds {
+    every system: System { @involves(job, system) == systems.has(system) }
+  }
+
   requests = @coordinator.submit(job, systems)
   @sent.extend(requests)
   requests
@@ -35,16 +81,10 @@ pub fn Cluster.deliver(edit self, message: Message, is_willing: Bool) -> List<Me
   require @sent.has(message)  // The network doesn't forge or damage messages.
 
   Message { job, system, body } = message
-  answers: List<Message> = match body {
-    :request(request) => {
-      reply = @participants[Int(system)].receive(job, request, is_willing)
-      [Message { job, system, body: :reply(reply) }]
-    }
-    :reply(reply) => @coordinator.receive(job, system, reply)
+  match body {
+    :request(request) => [@deliver_request(job, system, request, is_willing)]
+    :reply(reply) => @deliver_reply(job, system, reply)
   }
-
-  @sent.extend(answers)
-  answers
 }
 
 pub fn Cluster.time_out(edit self, job: Str, waited: Duration) -> List<Message> {
@@ -54,3 +94,40 @@ pub fn Cluster.time_out(edit self, job: Str, waited: Duration) -> List<Message> 
 }
 
 pub fn Cluster.crash_coordinator(edit self) { @coordinator.crash() }
+
+fn Cluster.deliver_request(
+  edit self,
+  job: Str,
+  system: System,
+  request: Request,
+  is_willing: Bool,
+) -> Message {
+  proved require @sent.has(Message { job, system, body: :request(request) })
+
+  spec before = records_of(@participants, job)
+  reply = @participants[Int(system)].receive(job, request, is_willing)
+  spec after = records_of(@participants, job)
+  prove every other: JobName {
+    other == job or records_of(@participants, other) == records_of(old @participants, other)
+  }
+
+  proof if @coordinator.progress(job) is some(progress) {
+    request_keeps_sound(progress, before, after, system, request, is_willing)
+  }
+
+  answer = Message { job, system, body: :reply(reply) }
+  @sent.add(answer)
+  answer
+}
+
+fn Cluster.deliver_reply(edit self, job: Str, system: System, reply: Reply) -> List<Message> {
+  proved require @sent.has(Message { job, system, body: :reply(reply) })
+
+  proof if @coordinator.progress(job) is some(progress) {
+    reply_keeps_sound(progress, records_of(@participants, job), system, reply)
+  }
+
+  requests = @coordinator.receive(job, system, reply)
+  @sent.extend(requests)
+  requests
+}

@@ -51,7 +51,7 @@ fn Cluster.healed(take self) -> Cluster {
 
 fn check_state(cluster: Cluster, systems: [System]) -> Outcome {
   healed = cluster.healed()
-  some(:done(outcome)) = healed.coordinator.progress(job)?.phase else panic("the job is stuck")
+  outcome = healed.outcome(job) else panic("the job is stuck")
   expect System.all.filter_map(system => healed.record(job, system).marker) == [outcome]
 
   for system in System.all {

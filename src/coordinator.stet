@@ -39,6 +39,18 @@ pub fn Coordinator.submit(edit self, job: Str, systems: [System]) -> List<Messag
 
   claim fails == (systems.is_empty() or has_two_holdouts(systems))
   claim if fails { identical(self, old self) }
+  claim if succeeds {
+    @progress(job) is some(now) and now.phase == Phase.first(now.plan)
+  }
+
+  claim if succeeds and @progress(job) is some(now) {
+    every system: System { now.plan.involves(system) == systems.has(system) }
+  }
+
+  claim if succeeds { @calls_for(job, result) }
+  claim every other: JobName {
+    other == job or @progress(other) == (old self).progress(other)
+  }
 
   plan = Plan.for_systems(systems)
   @phases[job] = Phase.first(plan)
@@ -48,6 +60,15 @@ pub fn Coordinator.submit(edit self, job: Str, systems: [System]) -> List<Messag
 
 // Returns only the requests that the reply makes new. Repeating the others is left to `time_out`.
 pub fn Coordinator.receive(edit self, job: Str, sender: System, reply: Reply) -> List<Message> {
+  claim (old self).progress(job) is some(was)
+    and @progress(job) is some(now)
+    and now.plan == was.plan
+    and now.phase == was.phase.after_reply(was.plan, sender, reply)
+  claim @calls_for(job, result)
+  claim every other: JobName {
+    other == job or @progress(other) == (old self).progress(other)
+  }
+
   Progress { plan, phase } = @progress(job) else panic("systems reply only about accepted jobs")
   already_sent = @unanswered(job)
   @enter(job, plan, phase.after_reply(plan, sender, reply))
@@ -57,6 +78,11 @@ pub fn Coordinator.receive(edit self, job: Str, sender: System, reply: Reply) ->
 // Returns the requests to send for a job that has taken `waited` since it was submitted or
 // recovered.
 pub fn Coordinator.time_out(edit self, job: Str, waited: Duration) -> List<Message> {
+  claim @calls_for(job, result)
+  claim every other: JobName {
+    other == job or @progress(other) == (old self).progress(other)
+  }
+
   if waited >= patience and @progress(job) is some(Progress { plan, phase }) {
     @enter(job, plan, phase.after_giving_up())
   }
@@ -77,10 +103,22 @@ fn Coordinator.enter(edit self, job: Str, plan: Plan, take phase: Phase) {
 }
 
 fn Coordinator.unanswered(self, job: Str) -> List<Message> {
+  claim @calls_for(job, result)
+
   Progress { plan, phase } = @progress(job) else return []
   System.all.filter_map(system => Message {
     job,
     system,
     body: :request(try phase.request_for(plan, system)),
   })
+}
+
+// Each of these messages is a request that the job's phase calls for.
+pub spec fn Coordinator.calls_for(self, job: Str, requests: [Message]) -> Bool {
+  every message in requests {
+    message.job == job
+      and @progress(job) is some(now)
+      and message.body is :request(request)
+      and now.phase.request_for(now.plan, message.system) == request
+  }
 }

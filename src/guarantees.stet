@@ -1,0 +1,50 @@
+// What a user can rely on, in every state that a cluster can reach. These speak of what the systems
+// have saved, and not of how the protocol got there.
+part of cluster
+
+pub proof fn no_job_is_split(cluster: Cluster, job: JobName, first: System, second: System) {
+  // No job is committed in one system and aborted or declined in another.
+  claim if cluster.record(job, first).work is :committed {
+    cluster.record(job, second).work is not :aborted | :declined
+  }
+}
+
+pub proof fn commit_needs_its_marker(cluster: Cluster, job: JobName, system: System) {
+  require cluster.record(job, system).work is :committed
+
+  // Nothing is committed, not even the invoice, unless the job's commit marker exists.
+  claim cluster.marker(job) == :commit
+}
+
+pub proof fn commit_marker_binds_everyone(cluster: Cluster, job: JobName, system: System) {
+  require cluster.marker(job) == :commit, cluster.involves(job, system)
+
+  // Given a commit marker, the holdout has committed, and the others have too or have promised to.
+  spec work = cluster.record(job, system).work
+  claim work is :committed or (work is :prepared and system.can_prepare)
+}
+
+pub proof fn abort_needs_a_block(cluster: Cluster, job: JobName, system: System) {
+  require cluster.record(job, system).work is :aborted
+
+  // Nothing is aborted until an abort marker has taken the commit marker's place.
+  claim cluster.marker(job) == :abort
+}
+
+pub proof fn outcome_is_true(cluster: Cluster, job: JobName, system: System) {
+  // The coordinator reports only what the marker says, and what each of the job's systems has done.
+  spec work = cluster.record(job, system).work
+  claim if cluster.outcome(job) is some(outcome) { cluster.marker(job) == outcome }
+  claim if cluster.involves(job, system) and cluster.outcome(job) == :commit { work is :committed }
+  claim if cluster.involves(job, system) and cluster.outcome(job) == :abort { work is :aborted }
+}
+
+pub proof fn outsiders_are_left_alone(cluster: Cluster, job: JobName, system: System) {
+  // A system that isn't part of a job saves no work and no marker for it.
+  claim cluster.involves(job, system) or cluster.record(job, system) == Record {}
+}
+
+spec fn keeps_decisions(before: Record, after: Record) -> Bool {
+  (before.marker is none or after.marker == before.marker)
+    and (before.work is not :committed | :aborted or after.work == before.work)
+}
