@@ -1,0 +1,153 @@
+// A script says which jobs come in and what goes wrong, with a line such as
+// `25ms crash coordinator` for each.
+import time
+import ./messages { JobName }
+import ./network { Fault, Link, Percent }
+import ./plans { System }
+
+pub type Node = coordinator | system(System)
+
+pub type Action =
+  | job(JobName, List<System>)
+  | decline(JobName, System)
+  | crash(Node)
+  | restart(Node)
+  | fault(Link, Fault)
+  | noise(Percent)
+
+pub data Line { at: Duration, action: Action }
+
+pub table Problem | message: Str {
+  bad_time        | "expected a length of time, such as 25ms or 2s"
+  bad_action      | "expected job, decline, crash, restart, lose, delay, repeat or noise after the time"
+  bad_job         | "expected TIME job NAME SYSTEM..."
+  bad_decline     | "expected TIME decline NAME SYSTEM"
+  bad_crash       | "expected TIME crash|restart NODE"
+  bad_lose        | "expected TIME lose to|from SYSTEM"
+  bad_delay       | "expected TIME delay|repeat to|from SYSTEM TIME"
+  bad_noise       | "expected TIME noise PERCENT, from 0% to 100%"
+  bad_direction   | "expected to or from before the system"
+  bad_name        | "a job's name can't have control characters"
+  unknown_system  | "the systems are gold, workshop, invoicing and hallmarks"
+  unknown_node    | "the nodes are coordinator, gold, workshop, invoicing and hallmarks"
+  repeated_job    | "another job has this name"
+  stray_decline   | "no job has this name and this system"
+}
+
+pub data Mistake { line_number: Int, problem: Problem }
+
+pub fn parse(text: Str) -> List<Line> {
+  var lines = Map<Int, Line>(), jobs = Map<JobName, List<System>>()
+  for index, source in text.lines() {
+    line_number = index + 1
+    (code, _comment) = source.cut('#')
+    if code.is_blank() { continue }
+
+    line = parse_line(code.words().list()) catch problem { fail Mistake { line_number, problem } }
+    if line.action is :job(name, systems) and jobs.put(name, systems) is not none {
+      fail Mistake { line_number, problem: :repeated_job }
+    }
+
+    lines[line_number] = line
+  }
+
+  for line_number, line in lines {
+    :decline(name, system) = line.action else continue
+    if not (jobs.get(name) is some(systems) and systems.has(system)) {
+      fail Mistake { line_number, problem: :stray_decline }
+    }
+  }
+
+  lines.values()
+}
+
+fn parse_line(words: [Str]) -> Line {
+  Line { at: parse_time(words[0]), action: parse_action(words[1..]) }
+}
+
+fn parse_action(words: [Str]) -> Action {
+  match words {
+    ["job", name, ..] => :job(parse_name(name), words[2..].map(parse_system))
+    ["decline", name, system] => :decline(parse_name(name), parse_system(system))
+    ["crash", node] => :crash(parse_node(node))
+    ["restart", node] => :restart(parse_node(node))
+    ["lose", direction, system] => :fault(parse_link(direction, system), :lose)
+    ["delay", direction, system, wait] =>
+      :fault(parse_link(direction, system), :delay(parse_time(wait)))
+    ["repeat", direction, system, wait] =>
+      :fault(parse_link(direction, system), :repeat(parse_time(wait)))
+    ["noise", percent] => :noise(parse_percent(percent) else fail Problem.bad_noise)
+    ["job"] => fail Problem.bad_job
+    ["decline", ..] => fail Problem.bad_decline
+    ["crash" | "restart", ..] => fail Problem.bad_crash
+    ["lose", ..] => fail Problem.bad_lose
+    ["delay" | "repeat", ..] => fail Problem.bad_delay
+    ["noise", ..] => fail Problem.bad_noise
+    else => fail Problem.bad_action
+  }
+}
+
+fn parse_time(word: Str) -> Duration {
+  if time.parse_duration(word) is some(length) and length >= 0s {
+    length
+  } else {
+    fail Problem.bad_time
+  }
+}
+
+fn parse_name(word: Str) -> JobName {
+  if word.chars.any(char => char.is_unsafe_to_print()) { fail Problem.bad_name }
+  word
+}
+
+fn parse_system(word: Str) -> System { System.from_name(word) else fail Problem.unknown_system }
+
+fn parse_node(word: Str) -> Node {
+  if word == "coordinator" { return :coordinator }
+  :system(System.from_name(word) else fail Problem.unknown_node)
+}
+
+fn parse_link(direction: Str, system: Str) -> Link {
+  match direction {
+    "to" => :to(parse_system(system))
+    "from" => :from(parse_system(system))
+    else => fail Problem.bad_direction
+  }
+}
+
+fn parse_percent(word: Str) -> Percent? {
+  digits = try word.strip_suffix("%")
+  Percent.of(try digits.to_int())
+}
+
+// Writes a script that `parse` reads back.
+pub fn format(script: [Line]) -> Text {
+  script.map(line => "{line.at} {format_action(line.action)}\n").join("")
+}
+
+fn format_action(action: Action) -> Text {
+  match action {
+    :job(name, systems) => "job {name}" + systems.map(system => " {system.name}").join("")
+    :decline(name, system) => "decline {name} {system.name}"
+    :crash(node) => "crash {node.label()}"
+    :restart(node) => "restart {node.label()}"
+    :fault(link, :lose) => "lose {format_link(link)}"
+    :fault(link, :delay(wait)) => "delay {format_link(link)} {wait}"
+    :fault(link, :repeat(wait)) => "repeat {format_link(link)} {wait}"
+    :noise(percent) => "noise {percent}%"
+  }
+}
+
+fn format_link(link: Link) -> Text {
+  match link {
+    :to(system) => "to {system.name}"
+    :from(system) => "from {system.name}"
+  }
+}
+
+pub fn Node.label(self) -> Text {
+  match self {
+    :coordinator => "coordinator"
+    :system(system) => system.name
+  }
+}

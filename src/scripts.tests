@@ -1,0 +1,58 @@
+const every_action = """
+  0s job ring gold workshop invoicing
+  0s decline ring workshop
+  25ms crash coordinator
+  1.5s restart gold
+  2s lose to gold
+  2s delay from invoicing 300ms
+  2s repeat to hallmarks 1s
+  3s noise 20%
+
+  """
+
+test "every action is read, and written back as it was" {
+  script = parse(every_action)
+  expect script == [
+    Line { at: 0s, action: :job("ring", [:gold, :workshop, :invoicing]) },
+    Line { at: 0s, action: :decline("ring", :workshop) },
+    Line { at: 25ms, action: :crash(:coordinator) },
+    Line { at: 1500ms, action: :restart(:system(:gold)) },
+    Line { at: 2s, action: :fault(:to(:gold), :lose) },
+    Line { at: 2s, action: :fault(:from(:invoicing), :delay(300ms)) },
+    Line { at: 2s, action: :fault(:to(:hallmarks), :repeat(1s)) },
+    Line { at: 3s, action: :noise(20) },
+  ]
+  expect format(script) == every_action
+}
+
+test "comments and blank lines are skipped, but counted" {
+  expect parse("# nothing\n\n  1s noise 5%  # a little\n") == [Line { at: 1s, action: :noise(5) }]
+  expect parse("# nothing\n\n1s") fails Mistake { line_number: 3, problem: :bad_action }
+}
+
+fn problem_in(text: Str) -> Problem? {
+  _ = parse(text) catch mistake { return mistake.problem }
+  none
+}
+
+test problem_in {
+  "job ring gold"                              => :bad_time
+  "-1s job ring gold"                          => :bad_time
+  "0s delay to gold -1s"                       => :bad_time
+  "0s melt ring"                               => :bad_action
+  "0s job"                                     => :bad_job
+  "0s decline ring"                            => :bad_decline
+  "0s restart"                                 => :bad_crash
+  "0s lose gold"                               => :bad_lose
+  "0s repeat to gold"                          => :bad_delay
+  "0s noise 101%"                              => :bad_noise
+  "0s noise"                                   => :bad_noise
+  "0s lose near gold"                          => :bad_direction
+  "0s job ri\u{1b}ng gold"                     => :bad_name
+  "0s job ring silver"                         => :unknown_system
+  "0s crash silver"                            => :unknown_node
+  "0s job ring gold\n1s job ring workshop"     => :repeated_job
+  "0s job ring gold\n0s decline ring workshop" => :stray_decline
+  "0s decline ring gold"                       => :stray_decline
+  "0s decline ring gold\n0s job ring gold"     => none
+}
