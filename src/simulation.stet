@@ -1,0 +1,165 @@
+// Plays a script on a cluster, in simulated time. It only chooses which of the cluster's steps
+// comes next, so no mistake here can break what's proved of the cluster.
+import ./agenda { Agenda }
+import ./cluster { Cluster }
+import ./coordinator { patience }
+import ./messages { JobName, Message }
+import ./network { Fault, Network, travel_times }
+import ./plans { Refusal, System }
+import ./scripts { Action, Line, Node }
+
+const shortest_retry_wait = 100ms
+
+pub type Observation =
+  | submitted(JobName)
+  | refused(JobName, Refusal)
+  | crashed(Node)
+  | restarted(Node)
+  | faulted(Message, Fault)
+  | delivered(Message)
+  | missed(Message)  // Its receiver was down.
+
+// How things stand when nothing more can happen.
+pub data Ending { jobs: List<JobName>, refusals: Map<JobName, Refusal>, cluster: Cluster }
+
+type Event = scripted(Action) | arrival(Message) | retry(Retry)
+
+// A timer of the coordinator's. It's void if the coordinator has crashed since it was set.
+type Retry { job: JobName, waited: Duration, incarnation: Int }
+
+type Simulation {
+  agenda: Agenda<Event> = Agenda(),
+  network: Network,
+  cluster: Cluster = Cluster(),
+  down: Set<Node> = Set(),
+  incarnation: Int = 0,  // how many times the coordinator has crashed
+  unwilling: Set<(JobName, System)> = Set(),
+  inbox: Deque<(JobName, List<System>)> = Deque(),  // jobs that wait for the coordinator to be up
+  refusals: Map<JobName, Refusal> = Map(),
+  news_due: Int = 0,  // how many of the agenda's events are news
+  observations: Deque<Observation> = Deque(),
+}
+
+// No two of the script's jobs may have the same name.
+pub fn run<E>(script: [Line], seed: Int, observe: fn(Duration, Observation) fails E) -> Ending {
+  var simulation = Simulation { network: Network(seed) }, jobs = List<JobName>()
+  for line in script {
+    simulation.schedule(line.at, :scripted(line.action))
+    if line.action is :job(name, _) { jobs.push(name) }
+  }
+
+  while simulation.agenda.advance() is some(event) {
+    simulation.handle(event)
+    while simulation.observations.pop_front() is some(observation) {
+      observe(simulation.agenda.now, observation)
+    }
+  }
+
+  Ending { jobs, refusals: simulation.refusals, cluster: simulation.cluster }
+}
+
+// News is what could get a stalled job moving again.
+fn Event.is_news(self) -> Bool {
+  self is :scripted(_) | :arrival(Message { body: :reply(_), .. })
+}
+
+fn Simulation.schedule(edit self, wait: Duration, take event: Event) {
+  if event.is_news() { @news_due += 1 }
+  @agenda.add(wait, event)
+}
+
+fn Simulation.handle(edit self, event: Event) {
+  if event.is_news() { @news_due -= 1 }
+  match event {
+    :scripted(action) => @perform(action)
+    :arrival(message) => @deliver(message)
+    :retry(retry) => if retry.incarnation == @incarnation { @retry(retry.job, retry.waited) }
+  }
+}
+
+fn Simulation.perform(edit self, action: Action) {
+  match action {
+    :job(name, systems) => {
+      @inbox.push_back((name, systems))
+      if not @down.has(:coordinator) { @submit_inbox() }
+    }
+    :decline(job, system) => @unwilling.add((job, system))
+    :crash(node) => @crash(node)
+    :restart(node) => @restart(node)
+    :fault(link, fault) => @network.plan_fault(link, fault)
+    :noise(percent) => @network.noise = percent
+  }
+}
+
+fn Simulation.submit_inbox(edit self) {
+  while @inbox.pop_front() is some((job, systems)) {
+    requests = @cluster.submit(job, systems) catch refusal {
+      @refusals[job] = refusal
+      @observations.push_back(:refused(job, refusal))
+      continue
+    }
+
+    @observations.push_back(:submitted(job))
+    @send(requests)
+    @set_timer(job, 0s)
+  }
+}
+
+fn Simulation.crash(edit self, node: Node) {
+  if @down.has(node) { return }
+  @down.add(node)
+  @observations.push_back(:crashed(node))
+  if node is :coordinator {
+    @cluster.crash_coordinator()
+    @incarnation += 1
+  }
+}
+
+fn Simulation.restart(edit self, node: Node) {
+  @crash(node)  // A node that's still running has to go down first.
+  @down.swap_remove(node)
+  @observations.push_back(:restarted(node))
+  if node is :coordinator {
+    for job in @cluster.coordinator.open_jobs() { @retry(job, 0s) }
+    @submit_inbox()
+  }
+}
+
+fn Simulation.send(edit self, messages: [Message]) {
+  for message in messages {
+    fault = @network.fault_for(message)
+    if fault is some(struck) { @observations.push_back(:faulted(message, struck)) }
+    for wait in travel_times(fault) { @schedule(wait, :arrival(message)) }
+  }
+}
+
+fn Simulation.deliver(edit self, message: Message) {
+  if @is_receiver_down(message) {
+    @observations.push_back(:missed(message))
+  } else {
+    @observations.push_back(:delivered(message))
+    answers = @cluster.deliver(message, not @unwilling.has((message.job, message.system)))
+    @send(answers)
+  }
+}
+
+fn Simulation.is_receiver_down(self, message: Message) -> Bool {
+  @down.has(if message.body is :request(_) { :system(message.system) } else { :coordinator })
+}
+
+fn Simulation.retry(edit self, job: Str, waited: Duration) {
+  if @cluster.outcome(job) is not none { return }
+  requests = @cluster.time_out(job, waited)
+  @send(requests)
+
+  // A real coordinator would go on asking a system that never comes back, but a run has to end.
+  is_hopeless =
+    @news_due == 0 and waited >= patience and requests.all(request => @is_receiver_down(request))
+  if not is_hopeless { @set_timer(job, waited) }
+}
+
+// The waits grow with the job's age, so that a long outage costs few messages.
+fn Simulation.set_timer(edit self, job: Str, waited: Duration) {
+  wait = max(shortest_retry_wait, Duration.from_ms(waited.ms() / 10))
+  @schedule(wait, :retry(Retry { job, waited: waited + wait, incarnation: @incarnation }))
+}

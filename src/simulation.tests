@@ -1,0 +1,78 @@
+import ./messages { Outcome }
+import ./participant { Work }
+import ./scripts
+
+// Runs the spec's job. With no faults, it's prepared at 10ms, invoiced at 30ms and committed at
+// 50ms, and the coordinator hears of each 10ms later.
+fn run_ring(faults: Str) -> Cluster {
+  run(scripts.parse("{faults}\n0s job ring gold workshop invoicing"), 1, (_, _) => {}).cluster
+}
+
+fn ring_work(cluster: Cluster) -> List<Work> {
+  [System.gold, :workshop, :invoicing].map(system => cluster.record("ring", system).work)
+}
+
+fn expect_outcome(faults: Str, outcome: Outcome) {
+  cluster = run_ring(faults)
+  expect cluster.outcome("ring") == outcome
+  expect cluster.record("ring", :invoicing).marker == outcome
+  expect ring_work(cluster)
+    == List.filled(3, if outcome is :commit { Work.committed } else { :aborted })
+}
+
+test "a job survives the coordinator's crash exactly when its invoice had been sent" {
+  crash_ms = each(1..70)
+  expect_outcome(
+    "{crash_ms}ms crash coordinator\n500ms restart coordinator",
+    if crash_ms > 20 { :commit } else { :abort },
+  )
+}
+
+test "a late invoice commits exactly when it beats the block, even if the search missed it" {
+  // The search arrives at 110ms, and the block at 130ms.
+  arrival_ms = each(100..140)
+  expect_outcome(
+    "0s delay to invoicing {arrival_ms - 30}ms\n100ms restart coordinator",
+    if arrival_ms <= 130 { :commit } else { :abort },
+  )
+}
+
+test "a second crash during recovery changes nothing" {
+  second_crash = "{each(100..170)}ms restart coordinator"
+  expect_outcome("0s delay to invoicing 1s\n100ms restart coordinator\n{second_crash}", :abort)
+  expect_outcome("0s lose from invoicing\n100ms restart coordinator\n{second_crash}", :commit)
+}
+
+test "one lost message or a short outage doesn't abort a job" {
+  system = each("gold", "workshop", "invoicing")
+  expect_outcome("{each(0ms, 35ms)} lose {each("to", "from")} {system}", :commit)
+  expect_outcome("{each(0ms, 15ms, 35ms)} crash {system}\n500ms restart {system}", :commit)
+}
+
+test "any system can abort a job, by declining it or by being down for long" {
+  system = each("gold", "workshop", "invoicing")
+  expect_outcome("0s decline ring {system}", :abort)
+  expect_outcome("0s crash {system}\n30d restart {system}", :abort)
+}
+
+test "a promise outlasts a long outage and a change of heart" {
+  expect_outcome("15ms crash gold\n1s decline ring gold\n30d restart gold", :commit)
+}
+
+test "a job waits for the coordinator to be up" {
+  expect_outcome("0s crash coordinator\n1h restart coordinator", :commit)
+}
+
+test "while the holdout stays down, the others keep their promises and nobody guesses" {
+  cluster = run_ring("0s lose from invoicing\n35ms crash invoicing\n1s restart coordinator")
+  expect cluster.outcome("ring") is none
+  expect ring_work(cluster) == [:prepared, :prepared, :committed]
+}
+
+test "a preparer that stays down doesn't hold up the other" {
+  expect ring_work(run_ring("0s crash gold")) == [:untouched, :aborted, :aborted]
+}
+
+test "a dead holdout's last reply still finishes the job, if the next request is lost" {
+  expect_outcome("0s delay from invoicing 1h\n35ms crash invoicing\n40ms lose to gold", :commit)
+}
