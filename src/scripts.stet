@@ -17,9 +17,10 @@ pub type Action =
 
 pub data Line { at: Duration, action: Action }
 
-pub table Problem | message: Str {
+pub table Problem | message: LogLine {
+  not_utf8        | "the line isn't UTF-8"
   bad_time        | "expected a length of time, such as 25ms or 2s"
-  bad_action      | "expected job, decline, crash, restart, lose, delay, repeat or noise after the time"
+  bad_action      | "expected job, decline, crash, restart, lose, delay, repeat or noise"
   bad_job         | "expected TIME job NAME SYSTEM..."
   bad_decline     | "expected TIME decline NAME SYSTEM"
   bad_crash       | "expected TIME crash|restart NODE"
@@ -36,11 +37,12 @@ pub table Problem | message: Str {
 
 pub data Mistake { line_number: Int, problem: Problem }
 
-pub fn parse(text: Str) -> List<Line> {
+pub fn parse(source: [u8]) -> List<Line> {
   var lines = Map<Int, Line>(), jobs = Map<JobName, List<System>>()
-  for index, source in text.lines() {
+  for index, bytes in source.split('\n').list() {
     line_number = index + 1
-    (code, _comment) = source.cut('#')
+    text = bytes.utf8() else fail Mistake { line_number, problem: :not_utf8 }
+    (code, _comment) = text.cut('#')
     if code.is_blank() { continue }
 
     line = parse_line(code.words().list()) catch problem { fail Mistake { line_number, problem } }

@@ -30,6 +30,10 @@ test "comments and blank lines are skipped, but counted" {
   expect parse("# nothing\n\n1s") fails Mistake { line_number: 3, problem: :bad_action }
 }
 
+test "a script has to be UTF-8" {
+  expect parse(['\n', 255]) fails Mistake { line_number: 2, problem: :not_utf8 }
+}
+
 fn problem_in(text: Str) -> Problem? {
   _ = parse(text) catch mistake { return mistake.problem }
   none
