@@ -1,6 +1,7 @@
 // The `holdout` command. This is the only module that reads or prints.
 import cli
 import io
+import ./narration
 import ./report
 import ./scripts { Line }
 import ./simulation
@@ -13,6 +14,7 @@ type Command =
   | run(script: cli.File?, RunOptions)  // play a script, and print each job's outcome
 
 data RunOptions {
+  trace: Bool,    // print every message and crash first
   seed: Int = 1,  // chooses the faults that noise causes
 }
 
@@ -32,7 +34,11 @@ fn run(file: cli.File?, options: RunOptions) -> u8 {
     }
   }
 
-  ending = simulation.run(script, options.seed, (_, _) => {})
+  ending = simulation.run(script, options.seed, (at, observation) => {
+    if options.trace { Console.print(narration.line(at, observation)) }
+  })
+
+  if options.trace { Console.print("") }
   io.with_stdout(print => print(report.outcomes(ending)))
   if report.is_settled(ending) { 0 } else { exit_unfinished }
 }

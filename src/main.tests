@@ -67,3 +67,63 @@ test "a script that can't be read runs nothing" with scenarios {
       == CommandResult { exit_code: 2, stderr: "holdout: line 2: another job has this name\n" }
   })
 }
+
+const late_invoice: [u8] = embed "../examples/late-invoice.txt"
+
+test "the trace shows a late invoice being turned away" with scenarios {
+  stdout = """
+         0s  ring is submitted
+       10ms  coordinator -> gold       ring: prepare
+       10ms  coordinator -> workshop   ring: prepare
+       20ms  coordinator <- gold       ring: promised
+       20ms  coordinator <- workshop   ring: promised
+       20ms  coordinator -> invoicing  ring: commit with a marker (delayed by 300ms)
+       25ms  coordinator crashes
+      100ms  coordinator restarts
+      110ms  coordinator -> invoicing  ring: search for a marker
+      120ms  coordinator <- invoicing  ring: no marker
+      130ms  coordinator -> invoicing  ring: block late attempts
+      140ms  coordinator <- invoicing  ring: the marker says abort
+      150ms  coordinator -> gold       ring: abort
+      150ms  coordinator -> workshop   ring: abort
+      160ms  coordinator <- gold       ring: finished
+      160ms  coordinator <- workshop   ring: finished
+      330ms  coordinator -> invoicing  ring: commit with a marker
+      340ms  coordinator <- invoicing  ring: the marker says abort
+
+    job   outcome  marker              gold     workshop  invoicing  hallmarks
+    ring  aborted  abort in invoicing  aborted  aborted   aborted    -
+
+    1 job: 1 aborted
+
+    """
+  with_tool(() => {
+    expect run_command("run --trace", input: late_invoice) == CommandResult { stdout }
+  })
+}
+
+test "the trace shows lost, missed and repeated messages" with scenarios {
+  input = """
+    0s lose to gold
+    0s repeat from gold 1s
+    0s job pin gold
+    0s job sketch
+    105ms crash gold
+    150ms restart gold
+    """
+  lines = """
+         0s  pin is submitted
+         0s  coordinator -> gold       pin: commit with a marker (lost)
+         0s  sketch is refused: it involves no system
+      105ms  gold crashes
+      110ms  coordinator -> gold       pin: commit with a marker (receiver is down)
+      150ms  gold restarts
+      210ms  coordinator -> gold       pin: commit with a marker
+      210ms  coordinator <- gold       pin: the marker says commit (will come twice, 1s apart)
+      220ms  coordinator <- gold       pin: the marker says commit
+      1.22s  coordinator <- gold       pin: the marker says commit
+    """
+  with_tool(() => {
+    expect run_command("run --trace", input: input).stdout.cut_text("\n\n").0 == lines
+  })
+}
