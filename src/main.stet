@@ -1,6 +1,7 @@
 // The `holdout` command. This is the only module that reads or prints.
 import cli
 import io
+import ./generator
 import ./narration
 import ./report
 import ./scripts { Line }
@@ -12,10 +13,16 @@ const exit_bad_script: u8 = 2
 // Simulates commits across a jeweler's systems, one of which cannot prepare.
 type Command =
   | run(script: cli.File?, RunOptions)  // play a script, and print each job's outcome
+  | generate(GenerateOptions)           // print a random script
 
 data RunOptions {
   trace: Bool,    // print every message and crash first
   seed: Int = 1,  // chooses the faults that noise causes
+}
+
+data GenerateOptions {
+  jobs: Size = 20,  // how many jobs the script has
+  seed: Int = 1,    // chooses the script
 }
 
 Command is cli.Cli
@@ -43,9 +50,15 @@ fn run(file: cli.File?, options: RunOptions) -> u8 {
   if report.is_settled(ending) { 0 } else { exit_unfinished }
 }
 
+fn generate(options: GenerateOptions) -> u8 {
+  io.with_stdout(print => print(scripts.format(generator.generate(options.seed, options.jobs))))
+  0
+}
+
 fn main() -> u8 {
   command = cli.read<Command>("holdout") catch e { return cli.report(e) }
   match command {
     :run(file, options) => run(file, options)
+    :generate(options) => generate(options)
   }
 }

@@ -127,3 +127,15 @@ test "the trace shows lost, missed and repeated messages" with scenarios {
     expect run_command("run --trace", input: input).stdout.cut_text("\n\n").0 == lines
   })
 }
+
+test "the same seeds give the same run, and others give another" with scenarios {
+  with_tool(() => {
+    input = run_command("generate --jobs 8 --seed 2").stdout
+    expect run_command("generate --jobs 8 --seed 2") == CommandResult { stdout: input }
+    expect run_command("generate --jobs 8 --seed 3").stdout != input
+
+    stdout = run_command("run --trace --seed 2", input: input).stdout
+    expect run_command("run --trace --seed 2", input: input) == CommandResult { stdout }
+    expect run_command("run --trace --seed 3", input: input).stdout != stdout
+  })
+}
