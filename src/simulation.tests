@@ -1,4 +1,5 @@
 import ./messages { Outcome }
+import ./network { Percent }
 import ./participant { Work }
 import ./scripts
 
@@ -75,4 +76,62 @@ test "a preparer that stays down doesn't hold up the other" {
 
 test "a dead holdout's last reply still finishes the job, if the next request is lost" {
   expect_outcome("0s delay from invoicing 1h\n35ms crash invoicing\n40ms lose to gold", :commit)
+}
+
+// The times are in milliseconds, and small, so that jobs and mishaps overlap.
+data DrawnJob { at: u8, systems: List<System>, declined_by: System? }
+data DrawnOutage { at: u8, length: u16, node: Node }
+
+fn drawn_script(jobs: [DrawnJob], outages: [DrawnOutage], noise: Percent) -> List<Line> {
+  var script: List<Line> = [Line { at: 0s, action: :noise(noise) }]
+  for index, job in jobs {
+    script.push(Line { at: Duration.from_ms(job.at), action: :job("{index}", job.systems) })
+    if job.declined_by is some(system) {
+      script.push(Line { at: 0s, action: :decline("{index}", system) })
+    }
+  }
+
+  for outage in outages {
+    at = Duration.from_ms(outage.at)
+    script.push(Line { at, action: :crash(outage.node) })
+    script.push(Line { at: at + Duration.from_ms(outage.length), action: :restart(outage.node) })
+  }
+
+  script
+}
+
+test "jobs that overlap each end everywhere as their own marker says" (
+  jobs: List<DrawnJob>,
+  outages: List<DrawnOutage>,
+  noise: Percent,
+  seed: Int,
+) {
+  ending = run(drawn_script(jobs, outages, noise), seed, (_, _) => {})
+  for index, job in jobs {
+    name = "{index}"
+    is_refused =
+      job.systems.is_empty() or (job.systems.has(:invoicing) and job.systems.has(:hallmarks))
+    is_declined = job.declined_by is some(system) and job.systems.has(system)
+    has_commit_marker =
+      System.all.any(system => ending.cluster.record(name, system).marker == :commit)
+
+    expect ending.refusals.has(name) == is_refused
+    if is_refused or is_declined {
+      expect not has_commit_marker
+    } else if outages.is_empty() and noise == 0 {
+      expect has_commit_marker
+    }
+
+    for system in System.all {
+      expected: Work = if is_refused or not job.systems.has(system) {
+        :untouched
+      } else if has_commit_marker {
+        :committed
+      } else {
+        :aborted
+      }
+
+      expect ending.cluster.record(name, system).work == expected
+    }
+  }
 }
