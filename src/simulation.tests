@@ -100,12 +100,7 @@ fn drawn_script(jobs: [DrawnJob], outages: [DrawnOutage], noise: Percent) -> Lis
   script
 }
 
-test "jobs that overlap each end everywhere as their own marker says" (
-  jobs: List<DrawnJob>,
-  outages: List<DrawnOutage>,
-  noise: Percent,
-  seed: Int,
-) {
+fn check_drawn(jobs: [DrawnJob], outages: [DrawnOutage], noise: Percent, seed: Int) {
   ending = run(drawn_script(jobs, outages, noise), seed, (_, _) => {})
   for index, job in jobs {
     name = "{index}"
@@ -134,4 +129,17 @@ test "jobs that overlap each end everywhere as their own marker says" (
       expect ending.cluster.record(name, system).work == expected
     }
   }
+}
+
+test "jobs that overlap each end everywhere as their own marker says" (
+  jobs: List<DrawnJob>,
+  outages: List<DrawnOutage>,
+  noise: Percent,
+  seed: Int,
+) {
+  check_drawn(jobs, outages, noise, seed)
+}
+
+test "with no faults, a job commits unless it's refused or declined" (jobs: List<DrawnJob>) {
+  check_drawn(jobs, [], 0, 1)
 }
