@@ -9,6 +9,7 @@ import ./simulation
 
 const exit_unfinished: u8 = 1
 const exit_bad_script: u8 = 2
+const exit_lost_output: u8 = 3
 
 // Simulates commits across a jeweler's systems, one of which cannot prepare.
 type Command =
@@ -55,10 +56,14 @@ fn generate(options: GenerateOptions) -> u8 {
   0
 }
 
-fn main() -> u8 {
-  command = cli.read<Command>("holdout") catch e { return cli.report(e) }
+fn perform(command: Command) -> u8 {
   match command {
     :run(file, options) => run(file, options)
     :generate(options) => generate(options)
   }
+}
+
+fn main() -> u8 {
+  command = cli.read<Command>("holdout") catch e { return cli.report(e) }
+  perform(command) catch e { io.report(exit_lost_output, "holdout: {e}") }
 }
