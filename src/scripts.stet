@@ -5,6 +5,8 @@ import ./messages { JobName }
 import ./network { Fault, Link, Percent }
 import ./plans { System }
 
+const byte_order_mark = "\u{feff}"
+
 pub type Node = coordinator | system(System)
 
 pub type Action =
@@ -42,7 +44,7 @@ pub fn parse(source: [u8]) -> List<Line> {
   for index, bytes in source.split('\n').list() {
     line_number = index + 1
     text = bytes.utf8() else fail Mistake { line_number, problem: :not_utf8 }
-    (code, _comment) = text.cut('#')
+    (code, _comment) = text.trim_prefix(byte_order_mark).cut('#')
     if code.is_blank() { continue }
 
     line = parse_line(code.words().list()) catch problem { fail Mistake { line_number, problem } }

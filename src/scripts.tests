@@ -34,6 +34,10 @@ test "a script has to be UTF-8" {
   expect parse(['\n', 255]) fails Mistake { line_number: 2, problem: :not_utf8 }
 }
 
+test "a script may be saved by a Windows editor" {
+  expect parse("\u{feff}1s noise 5%\r\n\r\n") == [Line { at: 1s, action: :noise(5) }]
+}
+
 fn problem_in(text: Str) -> Problem? {
   _ = parse(text) catch mistake { return mistake.problem }
   none
