@@ -48,7 +48,7 @@ pub fn Phase.after_giving_up(self) -> Phase {
   if self is :preparing(_) | :committing { :blocking } else { self }
 }
 
-pub fn Phase.outcome(self) -> Outcome? {
+pub spec fn Phase.outcome(self) -> Outcome? {
   if self is :finishing(outcome, _) | :done(outcome) { outcome } else { none }
 }
 
