@@ -19,3 +19,18 @@
 5. What's decided stays decided, whatever crashes and whatever arrives late or twice.
 6. The outcome that's printed for a job is what happened in every one of its systems.
 7. Once the nodes are up and messages get through, every accepted job finishes.
+
+## Other rules
+- The coordinator repeats an unanswered request after 100ms, or a tenth of the time that it has
+  waited for the job, if that's longer. It blocks a job that's still undecided after a second.
+- A job that a preparer declines is blocked like any other, so every aborted job has an abort marker.
+  A holdout that declines saves one itself.
+- Recovery never sends an invoice again, even if every preparer had promised.
+- While a job's holdout is down and its marker is unknown, the preparers keep their promises, however
+  long that takes. A run ends when all that's left is to ask nodes that will never restart.
+- A job that comes in while the coordinator is down waits for it to restart.
+- Messages that a node sent before it crashed still arrive. Those that reach it while it's down are lost.
+- A script's lines happen in order of time. Ties go in the order written, and before any message
+  that's due then. Several faults on one link strike one message each, in turn.
+- A system that a job names twice counts once. Two jobs with one name, or a `decline` that matches
+  no job, make the script invalid.
