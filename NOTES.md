@@ -28,6 +28,8 @@
 - Recovery never sends an invoice again, even if every preparer had promised.
 - While a job's holdout is down and its marker is unknown, the preparers keep their promises, however
   long that takes. A run ends when all that's left is to ask nodes that will never restart.
+- A job is `committing` or `aborting` until the coordinator has heard from all of its systems, even if
+  they have all finished it.
 - A job that comes in while the coordinator is down waits for it to restart.
 - Messages that a node sent before it crashed still arrive. Those that reach it while it's down are lost.
 - A script's lines happen in order of time. Ties go in the order written, and before any message

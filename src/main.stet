@@ -34,6 +34,11 @@ fn read_script(file: cli.File?) -> List<Line> {
 }
 
 fn run(file: cli.File?, options: RunOptions) -> u8 {
+  // The exit code is 0 exactly when the script was played and left every job settled.
+  claim if succeeds {
+    (result == 0) == any simulation.run(_, _, _) returned played { report.is_settled(played) }
+  }
+
   script = read_script(file) catch failure {
     return match failure {
       io.Error(reason) => io.report(exit_bad_script, "holdout: {reason}")

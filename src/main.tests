@@ -59,6 +59,36 @@ test "jobs that a dead coordinator leaves unfinished are shown as they stand" wi
   })
 }
 
+test "one unfinished job of any kind makes the exit code 1, wherever it's listed" with scenarios {
+  (mishap, status) = each(
+    ("1015ms crash gold", "committing"),
+    ("1s crash gold", "aborting"),
+    ("1s crash invoicing", "undecided"),
+    ("500ms crash coordinator", "not started"),
+  )
+  var lines: List<Text> = ["0s job pin gold", "0s job sketch", mishap]
+  lines.insert(each(0..3), "1s job ring gold invoicing")
+  with_tool(() => {
+    ran = run_command("run", input: lines.join("\n"))
+    expect ran.stdout.lines().last() == "3 jobs: 1 committed, 1 refused, 1 {status}"
+    expect ran.exit_code == 1
+  })
+}
+
+test "a job isn't finished until the coordinator has heard that it is" with scenarios {
+  input = "0s job ring workshop hallmarks\n55ms crash coordinator"
+  stdout = """
+    job   outcome     marker               gold  workshop   invoicing  hallmarks
+    ring  committing  commit in hallmarks  -     committed  -          committed
+
+    1 job: 1 committing
+
+    """
+  with_tool(() => {
+    expect run_command("run", input: input) == CommandResult { exit_code: 1, stdout }
+  })
+}
+
 test "a script that can't be read runs nothing" with scenarios {
   with_tool(() => {
     expect run_command("run night")

@@ -1,5 +1,9 @@
 // The table of outcomes that's printed after a run.
+part meanings
+
 import unicode
+import ./cluster { Cluster }
+import ./participant { Record }
 import ./plans { Refusal, System }
 import ./simulation { Ending }
 
@@ -14,10 +18,32 @@ table Status  | label: Str    | is_final: Bool {
 }
 
 pub fn is_settled(ending: Ending) -> Bool {
+  claim result == every job in ending.jobs {
+    ending.cluster.outcome(job) is not none
+      or (ending.refusals.has(job) and ending.cluster.plan(job) is none)
+  }
+
+  // In a run that's called settled, no system is left holding a promise or waiting for its work.
+  claim if result {
+    every job in ending.jobs {
+      every system: System {
+        if ending.cluster.involves(job, system) {
+          ending.cluster.record(job, system).work is :committed | :aborted
+        }
+      }
+    }
+  }
+
   ending.jobs.all(job => status_of(ending, job).is_final)
 }
 
 pub fn outcomes(ending: Ending) -> Text {
+  // Below its header, the table has one true row for each job.
+  claim before unicode.format_table(cells, _) {
+    cells.size == 1 + ending.jobs.size
+      and every index, job in ending.jobs { is_true_row(cells[1 + index], ending.cluster, job) }
+  }
+
   if ending.jobs.is_empty() { return "0 jobs\n" }
 
   header: List<Text> = ["job", "outcome", "marker"]
@@ -38,8 +64,9 @@ pub fn describe_refusal(job: Str, refusal: Refusal) -> Text {
 }
 
 fn status_of(ending: Ending, job: Str) -> Status {
-  if ending.refusals.has(job) { return :refused }
-  if ending.cluster.plan(job) is none { return :not_started }
+  if ending.cluster.plan(job) is none {
+    return if ending.refusals.has(job) { :refused } else { :not_started }
+  }
 
   match (ending.cluster.outcome(job), ending.cluster.marker(job)) {
     (some(:commit), _) => :committed
@@ -52,6 +79,8 @@ fn status_of(ending: Ending, job: Str) -> Status {
 
 // The marker and the work are read from each system's own records, and not from the coordinator.
 fn row_for(ending: Ending, job: Str) -> List<Text> {
+  claim is_true_row(result, ending.cluster, job)
+
   cluster = ending.cluster
   marker = if cluster.plan(job) is some(plan) and cluster.marker(job) is some(outcome) {
     "{outcome.name} in {plan.keeper.name}"

@@ -1,0 +1,48 @@
+// What the table's words promise about the systems' own records. The words are spelled out here,
+// and not taken from Status, so that a slip in that table can't change their meaning too.
+part of report
+
+spec fn is_true_status(label: Str, cluster: Cluster, job: Str) -> Bool {
+  marker = cluster.marker(job)
+  every system: System {
+    record = cluster.record(job, system)
+    is_outsider = not cluster.involves(job, system)
+    match label {
+      "committed" => marker == :commit and (is_outsider or record.work is :committed)
+      "aborted" => marker == :abort and (is_outsider or record.work is :aborted)
+      "committing" => marker == :commit and (is_outsider or record.work is :prepared | :committed)
+      "aborting" => marker == :abort and record.work is not :committed
+      "undecided" => record.marker is none and record.work is not :committed | :aborted
+      "refused" | "not started" => is_outsider and record == Record {}
+      else => false
+    }
+  }
+}
+
+spec fn is_true_marker(cell: Str, cluster: Cluster, job: Str) -> Bool {
+  (cluster.marker(job) is not none or cell == "none") and every system: System {
+    if cluster.record(job, system).marker is some(outcome) {
+      cell == "{outcome.name} in {system.name}"
+    }
+  }
+}
+
+spec fn is_true_work(cell: Str, cluster: Cluster, job: Str, system: System) -> Bool {
+  record = cluster.record(job, system)
+  if cluster.involves(job, system) {
+    cell == record.work.name
+  } else {
+    cell == "-" and record == Record {}
+  }
+}
+
+spec fn is_true_row(row: [Text], cluster: Cluster, job: Str) -> Bool {
+  [name, label, marker, gold, workshop, invoicing, hallmarks] = row else return false
+  name == job
+    and is_true_status(label, cluster, job)
+    and is_true_marker(marker, cluster, job)
+    and is_true_work(gold, cluster, job, :gold)
+    and is_true_work(workshop, cluster, job, :workshop)
+    and is_true_work(invoicing, cluster, job, :invoicing)
+    and is_true_work(hallmarks, cluster, job, :hallmarks)
+}
