@@ -1,3 +1,4 @@
+import ./drawn_scripts { DrawnLine, is_left_down, script_of }
 import ./messages { Outcome }
 import ./network { Percent }
 import ./participant { Work }
@@ -74,6 +75,15 @@ test "a preparer that stays down doesn't hold up the other" {
   expect ring_work(run_ring("0s crash gold")) == [:untouched, :aborted, :aborted]
 }
 
+test "a run goes on while any system that's up has yet to hear the outcome" {
+  losses = "1s lose to workshop\n".repeat(each(0..5))
+  expect ring_work(run_ring("0s crash gold\n{losses}")) == [:untouched, :aborted, :aborted]
+
+  long_silence = "35ms lose to gold\n".repeat(20)
+  expect ring_work(run_ring("15ms crash workshop\n{long_silence}"))
+    == [:committed, :prepared, :committed]
+}
+
 test "a dead holdout's last reply still finishes the job, if the next request is lost" {
   expect_outcome("0s delay from invoicing 1h\n35ms crash invoicing\n40ms lose to gold", :commit)
 }
@@ -142,4 +152,43 @@ test "jobs that overlap each end everywhere as their own marker says" (
 
 test "with no faults, a job commits unless it's refused or declined" (jobs: List<DrawnJob>) {
   check_drawn(jobs, [], 0, 1)
+}
+
+fn check_nothing_left_to_do(script: [Line], seed: Int) {
+  ending = run(script, seed, (_, _) => {})
+  if is_left_down(script, :coordinator) { return }
+
+  running = System.all.filter(system => not is_left_down(script, :system(system)))
+  var cluster = copy ending.cluster
+  for line in script {
+    :job(job, systems) = line.action else continue
+    if ending.refusals.has(job) { continue }
+
+    plan = cluster.plan(job) else panic("the job was never started")
+    if systems.all(system => running.has(system)) { expect cluster.outcome(job) is not none }
+
+    // Only a keeper that's down may keep a running system waiting.
+    for system in systems {
+      if running.has(system) and running.has(plan.keeper) {
+        expect cluster.record(job, system).work is :committed | :aborted
+      }
+    }
+
+    // However much longer it waited, the coordinator would ask nothing of a running system.
+    expect cluster.time_out(job, 1h).filter(request => running.has(request.system)) == []
+  }
+}
+
+test "a run doesn't end while anything could still be done, whichever nodes stay down" (
+  drawn: List<DrawnLine>,
+  noise: Percent,
+  seed: Int,
+) {
+  check_nothing_left_to_do([Line { at: 0s, action: :noise(noise) }] + script_of(drawn), seed)
+}
+
+test "nor does it if a system dies at any step of a job, on a bad network" {
+  crash = "{each(0, 15, 35, 55, 1005, 1025)}ms crash {each("gold", "workshop", "invoicing")}"
+  script = scripts.parse("{crash}\n{each(0, 35)}ms noise 100%\n0s job ring gold workshop invoicing")
+  for seed in 0..50 { check_nothing_left_to_do(script, seed) }
 }
