@@ -21,8 +21,10 @@
 7. Once the nodes are up and messages get through, every accepted job finishes.
 
 ## Other rules
-- The coordinator repeats an unanswered request after 100ms, or a tenth of the time that it has
-  waited for the job, if that's longer. It blocks a job that's still undecided after a second.
+- The coordinator repeats a job's unanswered requests every 100ms, or after a tenth of the time that
+  it has waited for the job, in whole milliseconds, if that's longer. A job has one timer, so a request
+  that goes out between two rounds is repeated in the next. A restart begins the count again.
+- The coordinator blocks a job that's still undecided after a second.
 - A job that a preparer declines is blocked like any other, so every aborted job has an abort marker.
   A holdout that declines saves one itself.
 - Recovery never sends an invoice again, even if every preparer had promised.

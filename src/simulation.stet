@@ -158,8 +158,14 @@ fn Simulation.retry(edit self, job: Str, waited: Duration) {
   if not is_hopeless { @set_timer(job, waited) }
 }
 
-// The waits grow with the job's age, so that a long outage costs few messages.
 fn Simulation.set_timer(edit self, job: Str, waited: Duration) {
-  wait = max(shortest_retry_wait, Duration.from_ms(waited.ms() / 10))
+  wait = retry_wait(waited)
   @schedule(wait, :retry(Retry { job, waited: waited + wait, incarnation: @incarnation }))
+}
+
+// The waits grow with the job's age, so that a long outage costs few messages.
+fn retry_wait(waited: Duration) -> Duration {
+  claim if waited <= 1s { result == 100ms } else { waited / 10 - 1ms < result <= waited / 10 }
+
+  max(shortest_retry_wait, Duration.from_ms(waited.ms() / 10))
 }

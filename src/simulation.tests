@@ -1,5 +1,5 @@
 import ./drawn_scripts { DrawnLine, is_left_down, script_of }
-import ./messages { Outcome }
+import ./messages { Outcome, Request }
 import ./network { Percent }
 import ./participant { Work }
 import ./scripts
@@ -86,6 +86,44 @@ test "a run goes on while any system that's up has yet to hear the outcome" {
 
 test "a dead holdout's last reply still finishes the job, if the next request is lost" {
   expect_outcome("0s delay from invoicing 1h\n35ms crash invoicing\n40ms lose to gold", :commit)
+}
+
+// The times in milliseconds at which the ring's request was sent, to a system that was down.
+fn unheard_at(faults: Str, request: Request) -> List<Int> {
+  var times = List<Int>()
+  _ = run(scripts.parse("{faults}\n0s job ring gold workshop invoicing"), 1, (at, observation) => {
+    if observation is :missed(message) and message.body == :request(request) {
+      times.push((at - 10ms).ms())
+    }
+  })
+
+  times
+}
+
+test "a request is repeated every 100ms, and then after a tenth of the time so far" {
+  outage = "0s crash invoicing\n2s restart invoicing"
+  expect unheard_at(outage, :commit_now) == [20, 100, 200, 300, 400, 500, 600, 700, 800, 900]
+  expect unheard_at(outage, :block) == [1000, 1100, 1210, 1331, 1464, 1610, 1771, 1948]
+}
+
+test "the waits go on growing through a long outage" {
+  times = unheard_at("0s crash invoicing\n30d restart invoicing", :block)
+  expect times.size == 155
+  for index in 1..times.size {
+    expect times[index] - times[index - 1] == times[index - 1] / 10
+  }
+}
+
+test "the waits start again when the coordinator restarts, and its old timer is void" {
+  outage = "0s crash invoicing\n10s restart coordinator\n11.4s restart invoicing"
+  expect unheard_at(outage, :search).map(ms => ms - 10_000)
+    == [0, 100, 200, 300, 400, 500, 600, 700, 800, 900, 1000, 1100, 1210, 1331]
+}
+
+test "a job commits if its invoice is sent within a second, and is blocked if not" {
+  // The last `prepare` before the block reaches gold at 910ms.
+  expect_outcome("0s crash gold\n910ms restart gold", :commit)
+  expect_outcome("0s crash gold\n911ms restart gold", :abort)
 }
 
 // The times are in milliseconds, and small, so that jobs and mishaps overlap.
