@@ -2,6 +2,7 @@ import ./drawn_scripts { DrawnLine, is_left_down, script_of }
 import ./messages { Outcome, Request }
 import ./network { Percent }
 import ./participant { Work }
+import ./plain_simulation { Trace }
 import ./scripts
 
 // Runs the spec's job. With no faults, it's prepared at 10ms, invoiced at 30ms and committed at
@@ -229,4 +230,47 @@ test "nor does it if a system dies at any step of a job, on a bad network" {
   crash = "{each(0, 15, 35, 55, 1005, 1025)}ms crash {each("gold", "workshop", "invoicing")}"
   script = scripts.parse("{crash}\n{each(0, 35)}ms noise 100%\n0s job ring gold workshop invoicing")
   for seed in 0..50 { check_nothing_left_to_do(script, seed) }
+}
+
+// Leaves out what's sent, after the script's last line, to systems that will never be up again.
+fn without_hopeless_requests(trace: Trace, script: [Line]) -> Trace {
+  trace.filter(((at, observation)) => {
+    :missed(message) | :faulted(message, _) = observation else return true
+    message.body is :reply(_)
+      or script.any(line => line.at > at)
+      or not is_left_down(script, :system(message.system))
+  })
+}
+
+fn compare_with_plain(script: [Line]) {
+  var trace: Trace = []
+  _ = run(script, 1, (at, observation) => trace.push((at, observation)))
+  expect without_hopeless_requests(trace, script)
+    == without_hopeless_requests(plain_simulation.trace_of(script), script)
+}
+
+test "a run matches, event for event, a plain simulator that keeps asking for years" (
+  drawn: List<DrawnLine>,
+) {
+  compare_with_plain(script_of(drawn))
+}
+
+test "so does a restart that finds both open jobs and new ones, around ties in time" {
+  script = """
+    {each(20, 30, 100)}ms restart coordinator
+    0s job ring gold workshop invoicing
+    10ms job brooch gold hallmarks
+    {each(10, 20)}ms crash coordinator
+    20ms job chain workshop gold
+    20ms job tiara invoicing hallmarks
+    20ms job pin gold gold invoicing
+    20ms restart gold
+    """
+  compare_with_plain(scripts.parse(script))
+}
+
+test "so does a link that loses messages for weeks, or until the clock can count no further" {
+  losses = "0s lose from invoicing\n".repeat(each(169, 400))
+  compare_with_plain(scripts.parse("{losses}0s job ring gold workshop invoicing"))
+  expect_outcome(losses, :commit)
 }
