@@ -28,7 +28,8 @@ pub type Cluster {
         records_of(@participants, message.job),
       )
   }
-  // A marker, a commit and an abort are never undone, and an accepted job keeps its plan.
+  // A marker, a commit and an abort are never undone, a system never takes back its verdict, and an
+  // accepted job keeps its plan.
   claim every method {
     every job: JobName {
       ((old self).plan(job) is none or @plan(job) == (old self).plan(job))
@@ -79,6 +80,11 @@ pub fn Cluster.submit(edit self, job: Str, systems: [System]) -> List<Message> {
 // `is_willing` is the verdict of the system that gets the message, if it has to give one.
 pub fn Cluster.deliver(edit self, message: Message, is_willing: Bool) -> List<Message> {
   require @sent.has(message)  // The network doesn't forge or damage messages.
+
+  // No system is made to promise or commit a job that it's unwilling to take on.
+  claim if not is_willing and (old self).record(message.job, message.system).work is :untouched {
+    @record(message.job, message.system).work is not :prepared | :committed
+  }
 
   Message { job, system, body } = message
   match body {

@@ -24,6 +24,26 @@ pub proof fn commit_marker_binds_everyone(cluster: Cluster, job: JobName, system
   claim work is :committed or (work is :prepared and system.can_prepare)
 }
 
+pub proof fn invoice_goes_with_its_marker(cluster: Cluster, job: JobName, holdout: System) {
+  require holdout is :invoicing | :hallmarks
+
+  // An old system never prepares. It has committed exactly when it holds the commit marker itself.
+  spec record = cluster.record(job, holdout)
+  claim record.work is not :prepared
+  claim (record.work is :committed) == (record.marker == :commit)
+
+  // If it's part of a job, then its own marker is the one that everybody follows.
+  claim if cluster.involves(job, holdout) { record.marker == cluster.marker(job) }
+}
+
+pub proof fn marker_is_unique(cluster: Cluster, job: JobName, holder: System, other: System) {
+  require cluster.record(job, holder).marker is not none
+
+  // Any marker, in any system, is the job's only one.
+  claim cluster.marker(job) == cluster.record(job, holder).marker
+  claim other == holder or cluster.record(job, other).marker is none
+}
+
 pub proof fn abort_needs_a_block(cluster: Cluster, job: JobName, system: System) {
   require cluster.record(job, system).work is :aborted
 
@@ -45,6 +65,10 @@ pub proof fn outsiders_are_left_alone(cluster: Cluster, job: JobName, system: Sy
 }
 
 spec fn keeps_decisions(before: Record, after: Record) -> Bool {
-  (before.marker is none or after.marker == before.marker)
-    and (before.work is not :committed | :aborted or after.work == before.work)
+  (before.marker is none or after.marker == before.marker) and match before.work {
+    :untouched => true
+    :prepared => after.work is :prepared | :committed | :aborted
+    :declined => after.work is :declined | :aborted
+    :committed | :aborted => after.work == before.work
+  }
 }

@@ -36,6 +36,9 @@ pub fn Plan.for_systems(systems: [System]) -> Plan {
 pub fn Plan.involves(self, system: System) -> Bool { system == @keeper or @preparers.has(system) }
 
 pub spec fn has_two_holdouts(systems: [System]) -> Bool {
+  // The systems are named here so that a slip in `can_prepare` can't fool the claims too.
+  claim result == (systems.has(:invoicing) and systems.has(:hallmarks))
+
   any first in systems {
     any second in systems {
       first != second and not first.can_prepare and not second.can_prepare
