@@ -16,6 +16,14 @@ pub type Coordinator {
   closed: Map<JobName, ClosedJob>,  // on disk
   phases: Map<JobName, Phase>,      // in memory
 }
+  // Once it has stopped trying to commit a job, it never tries again.
+  claim every method {
+    every job: JobName {
+      if (old self).progress(job) is not none and @may_send_invoice(job) {
+        (old self).may_send_invoice(job)
+      }
+    }
+  }
 
 pub fn Coordinator.new() -> Coordinator {
   Coordinator { open: Map(), closed: Map(), phases: Map() }
@@ -78,6 +86,7 @@ pub fn Coordinator.receive(edit self, job: Str, sender: System, reply: Reply) ->
 // Returns the requests to send for a job that has taken `waited` since it was submitted or
 // recovered.
 pub fn Coordinator.time_out(edit self, job: Str, waited: Duration) -> List<Message> {
+  claim if waited >= 1s { not @may_send_invoice(job) }
   claim @calls_for(job, result)
   claim every other: JobName {
     other == job or @progress(other) == (old self).progress(other)
@@ -90,9 +99,16 @@ pub fn Coordinator.time_out(edit self, job: Str, waited: Duration) -> List<Messa
   @unanswered(job)
 }
 
-pub fn Coordinator.crash(edit self) { @phases = Map() }
+pub fn Coordinator.crash(edit self) {
+  // Recovery never sends an invoice again.
+  claim every job: JobName { not @may_send_invoice(job) }
+
+  @phases = Map()
+}
 
 fn Coordinator.enter(edit self, job: Str, plan: Plan, take phase: Phase) {
+  proved require if phase.may_send_invoice() { @may_send_invoice(job) }
+
   if phase is :done(outcome) {
     @closed[job] = ClosedJob { plan, outcome }
     @open.swap_remove(job)
@@ -120,5 +136,10 @@ pub spec fn Coordinator.calls_for(self, job: Str, requests: [Message]) -> Bool {
       and @progress(job) is some(now)
       and message.body is :request(request)
       and now.phase.request_for(now.plan, message.system) == request
+      and (request is not :commit_now or @may_send_invoice(job))
   }
+}
+
+pub spec fn Coordinator.may_send_invoice(self, job: Str) -> Bool {
+  @progress(job) is some(now) and now.phase.may_send_invoice()
 }

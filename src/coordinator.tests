@@ -50,6 +50,18 @@ test "after a crash it searches, then blocks, and only then aborts" {
     == [ask(:gold, :finish(:abort)), ask(:workshop, :finish(:abort))]
 }
 
+test "verdicts from before a crash don't lead to an invoice, or cut the search short" {
+  var coordinator = Coordinator()
+  preparers: List<System> = each([System.gold], [System.gold, :workshop])
+  _ = coordinator.submit("ring", preparers + [:invoicing])
+  coordinator.crash()
+  for system in preparers {
+    expect coordinator.receive("ring", system, each(:promised, :declined)).is_empty()
+  }
+
+  expect coordinator.time_out("ring", each(0s, 1h)) == [ask(:invoicing, :search)]
+}
+
 test "a job that a preparer declines is blocked too" {
   var coordinator = preparing_ring()
   expect coordinator.receive("ring", :gold, :declined) == [ask(:invoicing, :block)]

@@ -52,6 +52,8 @@ pub spec fn Phase.outcome(self) -> Outcome? {
   if self is :finishing(outcome, _) | :done(outcome) { outcome } else { none }
 }
 
+pub spec fn Phase.may_send_invoice(self) -> Bool { self is :preparing(_) | :committing }
+
 fn await_promises(take waiting: List<System>) -> Phase {
   if waiting.is_empty() { :committing } else { :preparing(waiting) }
 }
