@@ -1,7 +1,7 @@
 // All of the nodes, and every step that a network or a crash can make them take. There's no clock
 // here: a message that has been sent may be delivered at any later step, any number of times, or
 // never. Each step returns the messages that it sends.
-part guarantees, safety
+part guarantees, liveness, safety
 
 import ./coordinator { Coordinator, Progress }
 import ./messages { Body, JobName, Message, Outcome, Reply, Request }
@@ -86,6 +86,20 @@ pub fn Cluster.deliver(edit self, message: Message, is_willing: Bool) -> List<Me
     @record(message.job, message.system).work is not :prepared | :committed
   }
 
+  // Every request is answered, and no message sets a job back, however late it is.
+  claim if message.body is :request(request) {
+    result is [answer]
+      and answer.job == message.job
+      and answer.system == message.system
+      and answer.body is :reply(reply)
+      and is_answer(reply, request)
+  }
+
+  claim every name: JobName { @answers_needed(name) <= (old self).answers_needed(name) }
+  claim if (old self).awaits(message) {
+    @answers_needed(message.job) < (old self).answers_needed(message.job)
+  }
+
   Message { job, system, body } = message
   match body {
     :request(request) => [@deliver_request(job, system, request, is_willing)]
@@ -94,6 +108,10 @@ pub fn Cluster.deliver(edit self, message: Message, is_willing: Bool) -> List<Me
 }
 
 pub fn Cluster.time_out(edit self, job: Str, waited: Duration) -> List<Message> {
+  // There's something to ask for as long as the job is open, and asking sets no job back.
+  claim result.is_empty() == (@plan(job) is none or @outcome(job) is not none)
+  claim every name: JobName { @answers_needed(name) <= (old self).answers_needed(name) }
+
   requests = @coordinator.time_out(job, waited)
   @sent.extend(requests)
   requests
@@ -129,8 +147,10 @@ fn Cluster.deliver_request(
 fn Cluster.deliver_reply(edit self, job: Str, system: System, reply: Reply) -> List<Message> {
   proved require @sent.has(Message { job, system, body: :reply(reply) })
 
+  spec records = records_of(@participants, job)
   proof if @coordinator.progress(job) is some(progress) {
-    reply_keeps_sound(progress, records_of(@participants, job), system, reply)
+    reply_keeps_sound(progress, records, system, reply)
+    reply_makes_progress(progress.phase, progress.plan, records, system, reply)
   }
 
   requests = @coordinator.receive(job, system, reply)

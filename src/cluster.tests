@@ -50,6 +50,8 @@ fn Cluster.healed(take self) -> Cluster {
 }
 
 fn check_state(cluster: Cluster, systems: [System]) -> Outcome {
+  expect can_finish(cluster, job, 0s, true)
+
   healed = cluster.healed()
   outcome = healed.outcome(job) else panic("the job is stuck")
   expect System.all.filter_map(system => healed.record(job, system).marker) == [outcome]

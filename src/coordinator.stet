@@ -87,7 +87,7 @@ pub fn Coordinator.receive(edit self, job: Str, sender: System, reply: Reply) ->
 // recovered.
 pub fn Coordinator.time_out(edit self, job: Str, waited: Duration) -> List<Message> {
   claim if waited >= 1s { not @may_send_invoice(job) }
-  claim @calls_for(job, result)
+  claim @calls_for(job, result) and @leaves_nobody_out(job, result)
   claim every other: JobName {
     other == job or @progress(other) == (old self).progress(other)
   }
@@ -119,7 +119,7 @@ fn Coordinator.enter(edit self, job: Str, plan: Plan, take phase: Phase) {
 }
 
 fn Coordinator.unanswered(self, job: Str) -> List<Message> {
-  claim @calls_for(job, result)
+  claim @calls_for(job, result) and @leaves_nobody_out(job, result)
 
   Progress { plan, phase } = @progress(job) else return []
   System.all.filter_map(system => Message {
@@ -137,6 +137,14 @@ pub spec fn Coordinator.calls_for(self, job: Str, requests: [Message]) -> Bool {
       and message.body is :request(request)
       and now.phase.request_for(now.plan, message.system) == request
       and (request is not :commit_now or @may_send_invoice(job))
+  }
+}
+
+// Each system that the job's phase has a request for gets one of these messages.
+pub spec fn Coordinator.leaves_nobody_out(self, job: Str, requests: [Message]) -> Bool {
+  Progress { plan, phase } = @progress(job) else return true
+  every system: System {
+    phase.request_for(plan, system) is none or any message in requests { message.system == system }
   }
 }
 

@@ -36,13 +36,15 @@ spec fn follows_marker(system: System, plan: Plan, records: [Record]) -> Bool {
 // All that the coordinator believes in this phase is true.
 spec fn is_founded(phase: Phase, plan: Plan, records: [Record]) -> Bool {
   match phase {
-    :preparing(waiting) => (every system in waiting { plan.preparers.has(system) })
+    :preparing(waiting) => not waiting.is_empty()
+      and (every system in waiting { plan.preparers.has(system) })
       and every system in plan.preparers {
         waiting.has(system) or has_promised(system, plan, records)
       }
     :committing => every system in plan.preparers { has_promised(system, plan, records) }
     :searching | :blocking => true
     :finishing(outcome, waiting) => marker_of(plan, records) == outcome
+      and not waiting.is_empty()
       and (every system in waiting { plan.preparers.has(system) })
       and every system in plan.preparers { waiting.has(system) or has_finished(system, records) }
     :done(outcome) => marker_of(plan, records) == outcome

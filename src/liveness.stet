@@ -1,0 +1,81 @@
+// Why no job can get stuck: an open job always has a request to send, and each answer brings it
+// closer to its end.
+part of cluster
+
+// Two promises, the marker, and two preparers to finish.
+const most_answers_needed = 5
+
+// This is a theorem, written as a function because a claim can't take a cluster's steps. Whatever
+// has happened so far, an accepted job is closed once five of its requests have been answered.
+pub fn can_finish(take cluster: Cluster, job: Str, waited: Duration, is_willing: Bool) -> Bool {
+  require cluster.plan(job) is not none
+
+  claim result
+  claim never panics
+
+  for answered in 0..most_answers_needed {
+    invariant cluster.plan(job) is not none
+    invariant cluster.answers_needed(job) <= most_answers_needed - answered
+
+    requests = cluster.time_out(job, waited)
+    request = requests.first() else break
+    replies = cluster.deliver(request, is_willing)
+    _ = cluster.deliver(replies[0], is_willing)
+  }
+
+  cluster.outcome(job) is not none
+}
+
+// The most answers that the job can still need, unless the coordinator crashes.
+pub spec fn Cluster.answers_needed(self, job: Str) -> Int {
+  Progress { plan, phase } = @coordinator.progress(job) else return 0
+  answers_from(phase, plan)
+}
+
+spec fn answers_from(phase: Phase, plan: Plan) -> Int {
+  match phase {
+    :preparing(waiting) => preparer_count(waiting) + 1 + preparer_count(plan.preparers)
+    :searching => 2 + preparer_count(plan.preparers)
+    :committing | :blocking => 1 + preparer_count(plan.preparers)
+    :finishing(_, waiting) => preparer_count(waiting)
+    :done(_) => 0
+  }
+}
+
+// A system that's listed twice counts once.
+spec fn preparer_count(systems: [System]) -> Int {
+  (if systems.has(:gold) { 1 } else { 0 }) + (if systems.has(:workshop) { 1 } else { 0 })
+}
+
+// This message answers a request that the coordinator is still making.
+spec fn Cluster.awaits(self, message: Message) -> Bool {
+  @coordinator.progress(message.job) is some(now)
+    and now.phase.request_for(now.plan, message.system) is some(request)
+    and message.body is :reply(reply)
+    and is_answer(reply, request)
+}
+
+spec fn is_answer(reply: Reply, request: Request) -> Bool {
+  match request {
+    :prepare => reply is :promised | :declined
+    :finish(_) => reply is :finished
+    :commit_now | :block => reply is :marker(_)
+    :search => reply is :marker(_) | :no_marker
+  }
+}
+
+proof fn reply_makes_progress(
+  phase: Phase,
+  plan: Plan,
+  records: [Record],
+  system: System,
+  reply: Reply,
+) {
+  require is_founded(phase, plan, records)
+
+  spec after = answers_from(phase.after_reply(plan, system, reply), plan)
+  claim after <= answers_from(phase, plan)
+  claim if phase.request_for(plan, system) is some(request) and is_answer(reply, request) {
+    after < answers_from(phase, plan)
+  }
+}
