@@ -148,6 +148,13 @@ fn Simulation.is_receiver_down(self, message: Message) -> Bool {
 }
 
 fn Simulation.retry(edit self, job: Str, waited: Duration) {
+  // The job's timer is never dropped while the coordinator has a request for a running system.
+  claim if Simulation.set_timer never called and @cluster.coordinator.progress(job) is some(now) {
+    every system: System {
+      now.phase.request_for(now.plan, system) is none or @down.has(:system(system))
+    }
+  }
+
   if @cluster.outcome(job) is not none { return }
   requests = @cluster.time_out(job, waited)
   @send(requests)
