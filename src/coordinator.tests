@@ -65,6 +65,7 @@ test "verdicts from before a crash don't lead to an invoice, or cut the search s
 test "a job that a preparer declines is blocked too" {
   var coordinator = preparing_ring()
   expect coordinator.receive("ring", :gold, :declined) == [ask(:invoicing, :block)]
+  expect coordinator.receive("ring", :workshop, :declined).is_empty()
 }
 
 test "a silent keeper is asked again for a second, and then asked to block" {

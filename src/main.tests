@@ -98,6 +98,13 @@ test "a script that can't be read runs nothing" with scenarios {
   })
 }
 
+test "a bad command line isn't taken for an unfinished run" with scenarios {
+  with_tool(() => {
+    ran = run_command(each("melt", "run day --seed x", "generate --jobs -1"))
+    expect (ran.exit_code, ran.stdout) == (2, "")
+  })
+}
+
 const late_invoice: [u8] = embed "../examples/late-invoice.txt"
 
 test "the trace shows a late invoice being turned away" with scenarios {
@@ -152,6 +159,29 @@ test "the trace shows lost, missed and repeated messages" with scenarios {
       210ms  coordinator <- gold       pin: the marker says commit (will come twice, 1s apart)
       220ms  coordinator <- gold       pin: the marker says commit
       1.22s  coordinator <- gold       pin: the marker says commit
+    """
+  with_tool(() => {
+    expect run_command("run --trace", input: input).stdout.cut_text("\n\n").0 == lines
+  })
+}
+
+test "the trace tells a commit from a job that's declined" with scenarios {
+  input = "0s job ring gold invoicing\n1s job chain workshop hallmarks\n1s decline chain workshop"
+  lines = """
+         0s  ring is submitted
+       10ms  coordinator -> gold       ring: prepare
+       20ms  coordinator <- gold       ring: promised
+       30ms  coordinator -> invoicing  ring: commit with a marker
+       40ms  coordinator <- invoicing  ring: the marker says commit
+       50ms  coordinator -> gold       ring: commit
+       60ms  coordinator <- gold       ring: finished
+         1s  chain is submitted
+      1.01s  coordinator -> workshop   chain: prepare
+      1.02s  coordinator <- workshop   chain: declined
+      1.03s  coordinator -> hallmarks  chain: block late attempts
+      1.04s  coordinator <- hallmarks  chain: the marker says abort
+      1.05s  coordinator -> workshop   chain: abort
+      1.06s  coordinator <- workshop   chain: finished
     """
   with_tool(() => {
     expect run_command("run --trace", input: input).stdout.cut_text("\n\n").0 == lines

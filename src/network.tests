@@ -24,6 +24,16 @@ test "noise strikes about its share of messages, with every kind of fault" {
   expect faults.any(fault => fault is :repeat(_))
 }
 
+test "0% noise strikes nothing, and 100% strikes everything, some of it for over a second" {
+  var network = Network(1)
+  for _ in 0..1000 { expect network.fault_for(to_gold) is none }
+
+  network.noise = 100
+  faults = List.filled_by(1000, _ => network.fault_for(to_gold))
+  expect not faults.has(none)
+  expect faults.any(fault => fault is some(:delay(wait)) and wait > 1s)
+}
+
 test travel_times {
   none        => [10ms]
   :lose       => []

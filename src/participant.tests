@@ -3,6 +3,7 @@ test "a preparer keeps its promise, even if it would now decline" {
   expect gold.receive("ring", :prepare, true) == :promised
   expect gold.receive("ring", :prepare, false) == :promised
   expect gold.receive("ring", :finish(:commit), false) == :finished
+  expect gold.receive("ring", :prepare, false) == :promised
   expect gold.record("ring") == Record { work: :committed }
 }
 

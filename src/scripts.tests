@@ -54,6 +54,7 @@ test problem_in {
   "0s lose gold"                               => :bad_lose
   "0s repeat to gold"                          => :bad_delay
   "0s noise 101%"                              => :bad_noise
+  "0s noise 5"                                 => :bad_noise
   "0s noise"                                   => :bad_noise
   "0s lose near gold"                          => :bad_direction
   "0s job ri\u{1b}ng gold"                     => :bad_name

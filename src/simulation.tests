@@ -89,6 +89,11 @@ test "a dead holdout's last reply still finishes the job, if the next request is
   expect_outcome("0s delay from invoicing 1h\n35ms crash invoicing\n40ms lose to gold", :commit)
 }
 
+test "a noise line replaces the one before it" {
+  script = scripts.parse("0s noise 100%\n1s noise 0%\n1s job ring gold workshop invoicing")
+  _ = run(script, 1, (_, observation) => { expect observation is not :faulted(_, _) })
+}
+
 // The times in milliseconds at which the ring's request was sent, to a system that was down.
 fn unheard_at(faults: Str, request: Request) -> List<Int> {
   var times = List<Int>()
