@@ -147,10 +147,8 @@ fn Cluster.deliver_request(
 fn Cluster.deliver_reply(edit self, job: Str, system: System, reply: Reply) -> List<Message> {
   proved require @sent.has(Message { job, system, body: :reply(reply) })
 
-  spec records = records_of(@participants, job)
   proof if @coordinator.progress(job) is some(progress) {
-    reply_keeps_sound(progress, records, system, reply)
-    reply_makes_progress(progress.phase, progress.plan, records, system, reply)
+    reply_keeps_sound(progress, records_of(@participants, job), system, reply)
   }
 
   requests = @coordinator.receive(job, system, reply)

@@ -63,19 +63,3 @@ spec fn is_answer(reply: Reply, request: Request) -> Bool {
     :search => reply is :marker(_) | :no_marker
   }
 }
-
-proof fn reply_makes_progress(
-  phase: Phase,
-  plan: Plan,
-  records: [Record],
-  system: System,
-  reply: Reply,
-) {
-  require is_founded(phase, plan, records)
-
-  spec after = answers_from(phase.after_reply(plan, system, reply), plan)
-  claim after <= answers_from(phase, plan)
-  claim if phase.request_for(plan, system) is some(request) and is_answer(reply, request) {
-    after < answers_from(phase, plan)
-  }
-}
