@@ -50,35 +50,58 @@ A script has a line for each thing that happens, and `#` begins a comment. A mes
 
 A job ends as `committed`, `aborted` or `refused`. If a node that it needs is never restarted, it's
 left `committing` or `aborting` (it has a marker), `undecided` (it has none) or `not started`, and
-the exit code is 1. The code is 2 for a bad script or command line, and 3 if output was lost.
+the exit code is 1. The code is 2 for a bad script or command line, and 3 if output was lost, or
+141 if that's because a pipe was closed.
 
 ## What's proved
 
+### Of the nodes
+
 These hold of the nodes' own code, for any number of jobs, however messages are lost, delayed,
-reordered or repeated, and whenever the coordinator crashes or times out. The claims are in
-src/guarantees.stet and src/cluster.stet.
+reordered or repeated, and whenever the coordinator crashes or times out.
 
 - No job is committed in one system and aborted or declined in another.
 - Nothing is committed unless the job's commit marker exists. Once it does, the holdout has committed,
   and each of the job's other systems has committed or is still holding its promise to.
+- A job has at most one marker. A holdout never prepares, and has committed exactly when it holds the
+  commit marker itself.
 - Nothing is aborted until an abort marker exists, and from then on no invoice can be saved.
 - A marker, a commit and an abort are never undone.
-- A job is refused exactly when it has two holdouts or no system, and then no node changes and
+- No system takes on a job unless it's willing, and none takes back a promise or a decline.
+- A job is refused exactly when it has both holdouts or no system, and then no node changes and
   nothing is sent.
 - When the coordinator closes a job, each of its systems has done what the marker says, and no other
   system has any work or marker for it.
+- The coordinator sends no invoice for a job that it has given up on, or accepted before a crash.
+- No job can get stuck. Whatever has happened, the coordinator has a request to send for each open
+  job, and closes it once at most five have been answered, if it doesn't crash again meanwhile. No
+  timeout or late message sets a job back.
 
 The model takes for granted that each save is atomic and survives a crash, and that a system saves
 before it replies, so that its crash only loses messages. That a delivered message was really sent,
 and that a job's name is new, are checked at run time.
 
+### Of the command
+
+| Proved | Where the proof stops, and tests take over |
+|-|-|
+| Each row's outcome, marker and cells are true of the systems' own records. So `committed` means committed in all of the job's systems, and `refused` that no system has saved anything. src/meanings.stet defines each word. | Passing the script's jobs to the coordinator and to the table, and telling `refused` from `not started`. The header, the layout, the lines below the table, and printing it. |
+| `run` gives 0 exactly when it played the script and every job was closed or refused, unless output is lost. Then no system is left holding a promise for those jobs. | The list of jobs and refusals, which the simulator keeps. Passing that code on as the exit code, and the other codes. |
+| When a job's timer goes off, it's set again if the coordinator has any request for a system that's up. | Setting the first timer, and waiting for restarts and late replies. So it's only tested that a whole run never ends too soon, and that it ends at all. |
+| The wait between repeats is worked out as NOTES.md says. | That the timers keep to it. |
+
 ## What's only tested
 
-- Every accepted job finishes once its nodes are up, and with no faults it commits unless it's
-  declined. One test visits every state that a single job can reach, and finishes it from there.
-  Others run overlapping jobs under generated crashes and noise.
-- The simulated clock and network, reading scripts, and printing the table and the trace. A script
-  in test/ runs 100,000 jobs. A million took 13 seconds and 1.5 GB.
+- A run ends only when nothing more can be done. Unless the coordinator is left down, a job whose
+  systems are all up has finished, and only a keeper that's down leaves a running system waiting. The
+  tests generate overlapping jobs, crashes with and without restarts, faults and noise.
+- With no faults, an accepted job commits unless it's declined.
+- The simulated clock, network and timers. Runs with no noise are compared, event for event, with the
+  plain simulator in src/plain_simulation.tests.
+- Reading and generating scripts, and printing the trace.
+- A script in test/ runs 100,000 jobs. A million took 13 seconds and 1.5 GB. A run is far slower if a
+  holdout stays down while the coordinator keeps restarting, since each restart asks about every open
+  job again: 2,000 jobs and 600 restarts make about 5 million events.
 
 ## Where things are
 
@@ -87,6 +110,6 @@ and that a job's name is new, are checked at run time.
 | plans, messages | The systems, their parts in a job, and what they say |
 | participant | A system's rules |
 | phases, coordinator | The coordinator's rules, and its disk and memory |
-| cluster, guarantees, safety | All the nodes together, what's proved of them, and why it holds |
+| cluster, guarantees, safety, liveness | All the nodes together, what's proved of them, and why it holds |
 | simulation, agenda, network | Time, crashes and faults |
-| main, scripts, generator, report, narration | The command, its input and its output |
+| main, scripts, generator, report, meanings, narration | The command, its input and its output |
