@@ -20,6 +20,9 @@ pub fn can_finish(take cluster: Cluster, job: Str, waited: Duration, is_willing:
     requests = cluster.time_out(job, waited)
     request = requests.first() else break
     replies = cluster.deliver(request, is_willing)
+
+    // The reply is one that the coordinator is waiting for, so it leaves one answer fewer to get.
+    prove cluster.awaits(replies[0])
     _ = cluster.deliver(replies[0], is_willing)
   }
 
