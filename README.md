@@ -67,15 +67,16 @@ reordered or repeated, and whenever the coordinator crashes or times out.
   commit marker itself.
 - Nothing is aborted until an abort marker exists, and from then on no invoice can be saved.
 - A marker, a commit and an abort are never undone.
-- No system takes on a job unless it's willing, and none takes back a promise or a decline.
+- A system that's asked while it's unwilling doesn't take the job on, and none takes back a promise or
+  a decline.
 - A job is refused exactly when it has both holdouts or no system, and then no node changes and
   nothing is sent.
 - When the coordinator closes a job, each of its systems has done what the marker says, and no other
   system has any work or marker for it.
 - The coordinator sends no invoice for a job that it has given up on, or accepted before a crash.
 - No job can get stuck. Whatever has happened, the coordinator has a request to send for each open
-  job, and closes it once at most five have been answered, if it doesn't crash again meanwhile. No
-  timeout or late message sets a job back.
+  job, and closes it after at most five answers that it's waiting for, if it doesn't crash again
+  meanwhile. No timeout or late message sets a job back.
 
 The model takes for granted that each save is atomic and survives a crash, and that a system saves
 before it replies, so that its crash only loses messages. That a delivered message was really sent,
