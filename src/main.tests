@@ -89,6 +89,15 @@ test "a job isn't finished until the coordinator has heard that it is" with scen
   })
 }
 
+test "a job with two holdouts is refused, whatever kind of space follows its name" with scenarios {
+  space = each(" ", "\t", "\u{a0}", "\u{202f}", "\u{3000}")
+  with_tool(() => {
+    ran = run_command("run", input: "0s job tiara{space}hallmarks gold invoicing")
+    expect ran.stdout.cut_text("\n\n").1
+      == "tiara is refused: neither hallmarks nor invoicing can prepare\n1 job: 1 refused\n"
+  })
+}
+
 test "a script that can't be read runs nothing" with scenarios {
   with_tool(() => {
     expect run_command("run night")
