@@ -1,6 +1,7 @@
 // A script says which jobs come in and what goes wrong, with a line such as
 // `25ms crash coordinator` for each.
 import time
+import unicode
 import ./messages { JobName }
 import ./network { Fault, Link, Percent }
 import ./plans { System }
@@ -47,7 +48,7 @@ pub fn parse(source: [u8]) -> List<Line> {
     (code, _comment) = text.trim_prefix(byte_order_mark).cut('#')
     if code.is_blank() { continue }
 
-    line = parse_line(code.words().list()) catch problem { fail Mistake { line_number, problem } }
+    line = parse_line(unicode.words(code)) catch problem { fail Mistake { line_number, problem } }
     if line.action is :job(name, systems) and jobs.put(name, systems) is not none {
       fail Mistake { line_number, problem: :repeated_job }
     }
