@@ -107,6 +107,15 @@ test "a script that can't be read runs nothing" with scenarios {
   })
 }
 
+test "a script whose lines end with a bare CR isn't taken for one long comment" with scenarios {
+  with_tool(() => {
+    expect run_command("run", input: "# Monday\r0s job ring gold invoicing\r") == CommandResult {
+      exit_code: 2,
+      stderr: "holdout: line 1: a line has to end with LF or CR LF\n",
+    }
+  })
+}
+
 test "a bad command line isn't taken for an unfinished run" with scenarios {
   with_tool(() => {
     ran = run_command(each("melt", "run day --seed x", "generate --jobs -1"))
