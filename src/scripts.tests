@@ -38,6 +38,40 @@ test "a script may be saved by a Windows editor" {
   expect parse("\u{feff}1s noise 5%\r\n\r\n") == [Line { at: 1s, action: :noise(5) }]
 }
 
+// Every way that Unicode has to end a line.
+table LineEnd         | text: Str {
+  lf                  | "\n"
+  cr_lf               | "\r\n"
+  cr                  | "\r"
+  vertical_tab        | "\u{b}"
+  form_feed           | "\u{c}"
+  next_line           | "\u{85}"
+  line_separator      | "\u{2028}"
+  paragraph_separator | "\u{2029}"
+}
+
+data Layout { has_job: Bool, has_comment: Bool, end: LineEnd }
+
+test "however its lines end, a script is read whole or not at all" (layouts: List<Layout>) {
+  var source = "", expected = List<Line>()
+  for index, layout in layouts {
+    if layout.has_job {
+      source.add("0s job {index} gold")
+      expected.push(Line { at: 0s, action: :job("{index}", [:gold]) })
+    }
+
+    if layout.has_comment { source.add(" # a note") }
+    source.add(layout.end.text)
+  }
+
+  script = parse(source) catch _ {
+    expect layouts.any(layout => layout.end is not :lf | :cr_lf)
+    return
+  }
+
+  expect script == expected
+}
+
 fn problem_in(text: Str) -> Problem? {
   _ = parse(text) catch mistake { return mistake.problem }
   none
