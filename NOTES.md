@@ -37,6 +37,7 @@
 - A script's lines happen in order of time. Ties go in the order written, and before any message
   that's due then. Several faults on one link strike one message each, in turn.
 - The simulated clock stops at about 36,000 years. Whatever is due later happens then, in turn.
-- Any kind of space separates a script's words, even a no-break space.
+- Any kind of space separates a script's words, even a no-break space. Its lines end with LF or CR LF,
+  and any other line break between two words makes it invalid, even in a comment.
 - A system that a job names twice counts once. Two jobs with one name, or a `decline` that matches
   no job, make the script invalid.

@@ -22,6 +22,7 @@ pub data Line { at: Duration, action: Action }
 
 pub table Problem | message: LogLine {
   not_utf8        | "the line isn't UTF-8"
+  bad_line_end    | "a line has to end with LF or CR LF"
   bad_time        | "expected a length of time, such as 25ms or 2s"
   bad_action      | "expected job, decline, crash, restart, lose, delay, repeat or noise"
   bad_job         | "expected TIME job NAME SYSTEM..."
@@ -45,6 +46,8 @@ pub fn parse(source: [u8]) -> List<Line> {
   for index, bytes in source.split('\n').list() {
     line_number = index + 1
     text = bytes.utf8() else fail Mistake { line_number, problem: :not_utf8 }
+    if is_several_lines(text) { fail Mistake { line_number, problem: :bad_line_end } }
+
     (code, _comment) = text.trim_prefix(byte_order_mark).cut('#')
     if code.is_blank() { continue }
 
@@ -64,6 +67,13 @@ pub fn parse(source: [u8]) -> List<Line> {
   }
 
   lines.values()
+}
+
+// An editor may show a new line after any of these, which a comment would otherwise swallow.
+fn is_several_lines(text: Str) -> Bool {
+  unicode.trim(text).chars.any(char => {
+    char is '\r' | '\u{b}' | '\u{c}' | '\u{85}' | '\u{2028}' | '\u{2029}'
+  })
 }
 
 fn parse_line(words: [Str]) -> Line {
