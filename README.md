@@ -73,6 +73,8 @@ reordered or repeated, and whenever the coordinator crashes or times out.
   nothing is sent.
 - When the coordinator closes a job, each of its systems has done what the marker says, and no other
   system has any work or marker for it.
+- After a crash, a closed job stays closed. Every other accepted job is on the coordinator's list to
+  recover, and goes back to searching for its marker.
 - The coordinator sends no invoice for a job that it has given up on, or accepted before a crash.
 - No job can get stuck. Whatever has happened, the coordinator has a request to send for each open
   job, and closes it after at most five answers that it's waiting for, if it doesn't crash again

@@ -16,6 +16,8 @@ pub type Coordinator {
   closed: Map<JobName, ClosedJob>,  // on disk
   phases: Map<JobName, Phase>,      // in memory
 }
+  // A job is never closed only in memory.
+  claim every job: JobName { @phases.get(job) is not some(:done(_)) }
   // Once it has stopped trying to commit a job, it never tries again.
   claim every method {
     every job: JobName {
@@ -39,7 +41,14 @@ pub fn Coordinator.progress(self, job: Str) -> Progress? {
   Progress { plan: try @open.get(job), phase: @phases.get(job) else :searching }
 }
 
-pub fn Coordinator.open_jobs(self) -> List<JobName> { @open.keys() }
+pub fn Coordinator.open_jobs(self) -> List<JobName> {
+  // Recovery works through this list, so no unfinished job may be missing from it.
+  claim every job: JobName {
+    if @progress(job) is some(now) and now.phase is not :done(_) { result.has(job) }
+  }
+
+  @open.keys()
+}
 
 // Saves a new job's plan, and returns the requests to send.
 pub fn Coordinator.submit(edit self, job: Str, systems: [System]) -> List<Message> {
@@ -102,6 +111,14 @@ pub fn Coordinator.time_out(edit self, job: Str, waited: Duration) -> List<Messa
 pub fn Coordinator.crash(edit self) {
   // Recovery never sends an invoice again.
   claim every job: JobName { not @may_send_invoice(job) }
+
+  // A closed job stays closed. For any other, it knows nothing until it has searched for the
+  // marker.
+  claim every job: JobName {
+    if (old self).progress(job) is some(was) {
+      @progress(job)?.phase == if was.phase is :done(_) { was.phase } else { :searching }
+    }
+  }
 
   @phases = Map()
 }
