@@ -69,6 +69,8 @@ reordered or repeated, and whenever the coordinator crashes or times out.
 - A marker, a commit and an abort are never undone.
 - A system that's asked while it's unwilling doesn't take the job on, and none takes back a promise or
   a decline.
+- No job is aborted unless a system was unwilling to take it on, or the coordinator crashed or had
+  waited a second for it. That the simulator passes on the right verdicts and times is only tested.
 - A job is refused exactly when it has both holdouts or no system, and then no node changes and
   nothing is sent.
 - When the coordinator closes a job, each of its systems has done what the marker says, and no other

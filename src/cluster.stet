@@ -72,6 +72,12 @@ pub fn Cluster.submit(edit self, job: Str, systems: [System]) -> List<Message> {
     every system: System { @involves(job, system) == systems.has(system) }
   }
 
+  // An accepted job sets out to commit, and spoils no other.
+  claim if succeeds { @is_on_course(job) }
+  claim every name: JobName {
+    if (old self).is_on_course(name) { @is_on_course(name) }
+  }
+
   requests = @coordinator.submit(job, systems)
   @sent.extend(requests)
   requests
@@ -100,6 +106,11 @@ pub fn Cluster.deliver(edit self, message: Message, is_willing: Bool) -> List<Me
     @answers_needed(message.job) < (old self).answers_needed(message.job)
   }
 
+  // No message leads to an abort unless a system is unwilling, however late or often it comes.
+  claim every name: JobName {
+    if (old self).is_on_course(name) and (is_willing or name != message.job) { @is_on_course(name) }
+  }
+
   Message { job, system, body } = message
   match body {
     :request(request) => [@deliver_request(job, system, request, is_willing)]
@@ -111,6 +122,11 @@ pub fn Cluster.time_out(edit self, job: Str, waited: Duration) -> List<Message> 
   // There's something to ask for as long as the job is open, and asking sets no job back.
   claim result.is_empty() == (@plan(job) is none or @outcome(job) is not none)
   claim every name: JobName { @answers_needed(name) <= (old self).answers_needed(name) }
+
+  // The coordinator gives up on no job until it has waited a second for that one.
+  claim every name: JobName {
+    if (old self).is_on_course(name) and (waited < 1s or name != job) { @is_on_course(name) }
+  }
 
   requests = @coordinator.time_out(job, waited)
   @sent.extend(requests)

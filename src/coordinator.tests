@@ -40,6 +40,12 @@ test "one promise that arrives twice isn't two promises" {
   expect coordinator.time_out("ring", 100ms) == [ask(:workshop, :prepare)]
 }
 
+test "a promise that's repeated after the invoice was sent doesn't make it give up" {
+  var coordinator = committing_ring()
+  expect coordinator.receive("ring", :gold, :promised).is_empty()
+  expect coordinator.time_out("ring", 100ms) == [ask(:invoicing, :commit_now)]
+}
+
 test "after a crash it searches, then blocks, and only then aborts" {
   var coordinator = committing_ring()
   coordinator.crash()

@@ -64,6 +64,16 @@ pub proof fn outsiders_are_left_alone(cluster: Cluster, job: JobName, system: Sy
   claim cluster.involves(job, system) or cluster.record(job, system) == Record {}
 }
 
+// Nothing has been saved, sent or decided that leads to this job's abort.
+pub spec fn Cluster.is_on_course(self, job: Str) -> Bool {
+  @coordinator.progress(job) is some(now)
+    and now.phase is :preparing(_) | :committing | :finishing(:commit, _) | :done(:commit)
+    and (every system: System { @record(job, system).work is not :declined | :aborted })
+    and every message in @sent {
+      message.job != job or message.body is not :request(:block) | :reply(:declined)
+    }
+}
+
 spec fn keeps_decisions(before: Record, after: Record) -> Bool {
   (before.marker is none or after.marker == before.marker) and match before.work {
     :untouched => true
