@@ -91,8 +91,8 @@ and that a job's name is new, are checked at run time.
 | Proved | Where the proof stops, and tests take over |
 |-|-|
 | Each row's outcome, marker and cells are true of the systems' own records. So `committed` means committed in all of the job's systems, and `refused` that no system has saved anything. src/meanings.stet defines each word. | Passing the script's jobs to the coordinator and to the table, and telling `refused` from `not started`. The header, the layout, the lines below the table, and printing it. |
-| `run` gives 0 exactly when it played the script and every job was closed or refused, unless output is lost. Then no system is left holding a promise for those jobs. | The list of jobs and refusals, which the simulator keeps. Passing that code on as the exit code, and the other codes. |
-| When a job's timer goes off, it's set again if the coordinator has any request for a system that's up. | Setting the first timer, and waiting for restarts and late replies. So it's only tested that a whole run never ends too soon, and that it ends at all. |
+| `run` hands the simulator the whole script that it read. It gives 0 exactly when that was played and every job was closed or refused, unless output is lost. Then no system is left holding a promise for those jobs. | The list of jobs and refusals, which the simulator keeps. Passing that code on as the exit code, and the other codes. |
+| When a job's timer goes off, it's set again if the coordinator has any request for a system that's up. | Setting the first timer, ignoring those from before a crash, sending the requests, and waiting for restarts and late replies. So it's only tested that a whole run never ends too soon, and that it ends at all. |
 | The wait between repeats is worked out as NOTES.md says. | That the timers keep to it. |
 
 ## What's only tested

@@ -14,6 +14,8 @@ pub fn Agenda.add(edit self, wait: Duration, take event: T) {
   @added += 1
 }
 
+pub spec fn Agenda.events(self) -> [T] { @entries.unordered().map(entry => entry.event) }
+
 // Moves the clock on to the next event, and returns it.
 pub fn Agenda.advance(edit self) -> T? {
   entry = try @entries.pop(is_earlier)

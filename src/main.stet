@@ -39,6 +39,10 @@ fn run(file: cli.File?, options: RunOptions) -> u8 {
     (result == 0) == any simulation.run(_, _, _) returned played { report.is_settled(played) }
   }
 
+  // A script that can be read is played, whole and once.
+  claim after read_script(_) returned lines { simulation.run(script: lines) called }
+  claim simulation.run.calls.size <= 1
+
   script = read_script(file) catch failure {
     return match failure {
       io.Error(reason) => io.report(exit_bad_script, "holdout: {reason}")

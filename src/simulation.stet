@@ -149,7 +149,7 @@ fn Simulation.is_receiver_down(self, message: Message) -> Bool {
 
 fn Simulation.retry(edit self, job: Str, waited: Duration) {
   // The job's timer is never dropped while the coordinator has a request for a running system.
-  claim if Simulation.set_timer never called and @cluster.coordinator.progress(job) is some(now) {
+  claim if not @has_timer(job) and @cluster.coordinator.progress(job) is some(now) {
     every system: System {
       now.phase.request_for(now.plan, system) is none or @down.has(:system(system))
     }
@@ -168,6 +168,12 @@ fn Simulation.retry(edit self, job: Str, waited: Duration) {
 fn Simulation.set_timer(edit self, job: Str, waited: Duration) {
   wait = retry_wait(waited)
   @schedule(wait, :retry(Retry { job, waited: waited + wait, incarnation: @incarnation }))
+}
+
+spec fn Simulation.has_timer(self, job: Str) -> Bool {
+  any event in @agenda.events() {
+    event is :retry(retry) and retry.job == job and retry.incarnation == @incarnation
+  }
 }
 
 // The waits grow with the job's age, so that a long outage costs few messages.
