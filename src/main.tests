@@ -123,6 +123,27 @@ test "a bad command line isn't taken for an unfinished run" with scenarios {
   })
 }
 
+const bad_day: [u8] = embed "../examples/bad-day.txt"
+
+test "the bad day ends as README.md shows" with scenarios {
+  stdout = """
+    job     outcome    marker               gold       workshop   invoicing  hallmarks
+    ring    committed  commit in invoicing  committed  committed  committed  -
+    brooch  aborted    abort in invoicing   aborted    aborted    aborted    -
+    chain   aborted    abort in invoicing   aborted    aborted    aborted    -
+    tiara   refused    none                 -          -          -          -
+    repair  committed  commit in workshop   committed  committed  -          -
+    locket  committed  commit in invoicing  committed  committed  committed  -
+
+    tiara is refused: neither invoicing nor hallmarks can prepare
+    6 jobs: 3 committed, 2 aborted, 1 refused
+
+    """
+  with_tool(() => {
+    expect run_command("run", input: bad_day) == CommandResult { stdout }
+  })
+}
+
 const late_invoice: [u8] = embed "../examples/late-invoice.txt"
 
 test "the trace shows a late invoice being turned away" with scenarios {
