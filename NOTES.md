@@ -9,6 +9,12 @@
 - **How is a late invoice made impossible?** Here the old package keeps at most one marker for each
   job, as a unique key would, and saves an invoice and its marker in one local transaction. To block
   a job is to save an abort marker in that place. A package that can't do both would be unsafe.
+- **May a job's name contain `#`?** Here `#` begins a comment even inside a word, so
+  `0s job order#12 gold invoicing` is a job named `order`, which is refused for having no system.
+  If it began one only after a space, that job would run, and `gold#note` would be a mistake.
+- **Should a run that outlasts the simulated clock be refused?** Here the clock stops at about 36,000
+  years, and whatever is due later happens then, in the order that it was scheduled. The rules below
+  still hold, but an invoice can then beat a block that was due before it.
 
 ## Rules that must always hold
 1. No job is committed in one system and aborted in another.
@@ -24,7 +30,8 @@
 - The coordinator repeats a job's unanswered requests every 100ms, or after a tenth of the time that
   it has waited for the job, in whole milliseconds, if that's longer. A job has one timer, so a request
   that goes out between two rounds is repeated in the next. A restart begins the count again.
-- The coordinator blocks a job that's still undecided after a second.
+- The coordinator blocks a job that's still undecided after a second. After a restart, it blocks only
+  once the search has found no marker, however long that takes, so a late invoice may still commit.
 - A job that a preparer declines is blocked like any other, so every aborted job has an abort marker.
   A holdout that declines saves one itself.
 - Recovery never sends an invoice again, even if every preparer had promised.
@@ -36,8 +43,8 @@
 - Messages that a node sent before it crashed still arrive. Those that reach it while it's down are lost.
 - A script's lines happen in order of time. Ties go in the order written, and before any message
   that's due then. Several faults on one link strike one message each, in turn.
-- The simulated clock stops at about 36,000 years. Whatever is due later happens then, in turn.
+- A script's times are rounded down to the microsecond. One beyond the clock's end is invalid.
 - Any kind of space separates a script's words, even a no-break space. Its lines end with LF or CR LF,
   and any other line break between two words makes it invalid, even in a comment.
 - A system that a job names twice counts once. Two jobs with one name, or a `decline` that matches
-  no job, make the script invalid.
+  no job, make the script invalid. Names are compared byte for byte.

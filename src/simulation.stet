@@ -1,5 +1,5 @@
 // Plays a script on a cluster, in simulated time. It only chooses which of the cluster's steps
-// comes next, so no mistake here can break what's proved of the cluster.
+// comes next, so what's proved of the cluster holds of a whole run, as long as it's never replaced.
 import ./agenda { Agenda }
 import ./cluster { Cluster }
 import ./coordinator { patience }
