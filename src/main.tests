@@ -98,6 +98,85 @@ test "a job with two holdouts is refused, whatever kind of space follows its nam
   })
 }
 
+test "a job may go by its order number" with scenarios {
+  stdout = """
+    job       outcome    marker               gold       workshop  invoicing  hallmarks
+    order#12  committed  commit in invoicing  committed  -         committed  -
+
+    1 job: 1 committed
+
+    """
+  with_tool(() => {
+    expect run_command("run", input: "0s job order#12 gold invoicing\n") == CommandResult { stdout }
+  })
+}
+
+test "names that differ only after a number sign are told apart, and printed whole" with scenarios {
+  input = """
+    0s job order#12 gold workshop invoicing
+    0s job order#13 gold workshop invoicing
+    0s decline order#13 gold
+    1s job order# gold invoicing hallmarks
+
+    """
+  stdout = """
+    job       outcome    marker               gold       workshop   invoicing  hallmarks
+    order#12  committed  commit in invoicing  committed  committed  committed  -
+    order#13  aborted    abort in invoicing   aborted    aborted    aborted    -
+    order#    refused    none                 -          -          -          -
+
+    order# is refused: neither invoicing nor hallmarks can prepare
+    3 jobs: 1 committed, 1 aborted, 1 refused
+
+    """
+  with_tool(() => {
+    expect run_command("run", input: input) == CommandResult { stdout }
+
+    trace = run_command("run --trace", input: input).stdout.lines()
+    expect trace.has("     0s  order#12 is submitted")
+    expect trace.has("   20ms  coordinator <- gold       order#13: declined")
+    expect trace.has("     1s  order# is refused: neither invoicing nor hallmarks can prepare")
+  })
+}
+
+test "a comment begins a line, or follows a byte order mark or a space" with scenarios {
+  input = "\u{feff}#Monday\r\n"
+    + "  #0s job ghost gold\n"
+    + "0s job a#1 gold invoicing #hallmarks\n"
+    + "0s job a#2 gold workshop\t# see a#1\n"
+    + "0s job a##3 workshop hallmarks\u{a0}#invoicing\n"
+  stdout = """
+    job   outcome    marker               gold       workshop   invoicing  hallmarks
+    a#1   committed  commit in invoicing  committed  -          committed  -
+    a#2   committed  commit in workshop   committed  committed  -          -
+    a##3  committed  commit in hallmarks  -          committed  -          committed
+
+    3 jobs: 3 committed
+
+    """
+  with_tool(() => {
+    expect run_command("run", input: input) == CommandResult { stdout }
+  })
+}
+
+test "a number sign spoils any other word, and can't begin a name" with scenarios {
+  (input, message) = each(
+    (
+      "0s job ring gold invoicing#old hallmarks\n",
+      "line 1: the systems are gold, workshop, invoicing and hallmarks",
+    ),
+    (
+      "0s job ring gold invoicing\n0s noise 20%#note\n",
+      "line 2: expected TIME noise PERCENT, from 0% to 100%",
+    ),
+    ("0s job #12 gold\n", "line 1: expected TIME job NAME SYSTEM..."),
+  )
+  with_tool(() => {
+    expect run_command("run", input: input)
+      == CommandResult { exit_code: 2, stderr: "holdout: {message}\n" }
+  })
+}
+
 test "a script that can't be read runs nothing" with scenarios {
   with_tool(() => {
     expect run_command("run night")
