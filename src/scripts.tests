@@ -72,6 +72,50 @@ test "however its lines end, a script is read whole or not at all" (layouts: Lis
   expect script == expected
 }
 
+// Every space that Unicode has, apart from the line ends.
+const spaces: List<Char> = (
+  " \t\u{a0}\u{1680}\u{2000}\u{2001}\u{2002}\u{2003}\u{2004}\u{2005}\u{2006}\u{2007}\u{2008}"
+    + "\u{2009}\u{200a}\u{202f}\u{205f}\u{3000}"
+).char_list()
+
+test "a comment can begin wherever a word can, after any kind of space" {
+  space = each(spaces)
+  for line in every_action.lines() {
+    words = line.split(' ').list()
+    for count in 0..=words.size {
+      code = words[..count].map(word => "{word}{space}").join("")
+      expect problem_in("{code}#{line}") == problem_in(code)
+      if problem_in(code) is none { expect parse("{code}#{line}") == parse(code) }
+    }
+  }
+}
+
+// In a name, the mark keeps the `decline` from matching its job. Any other word is spoiled by it.
+test "a stray mark is never overlooked, whichever character of a word it follows" {
+  mark = each("#", "##", "#old", "\u{feff}#", "\u{200b}#", ";", "//", "\\", "\"", "\u{e9}")
+  at = each(1..every_action.size)
+  if not every_action[at - 1].is_space() {
+    expect parse("{every_action[..at]}{mark}{every_action[at..]}") fails Mistake { .. }
+  }
+}
+
+type NamePart = number_sign | other(Char)
+
+test "a name is read whole, whatever follows its first character" (parts: List<NamePart>) {
+  var name = "a"
+  for part in parts {
+    match part {
+      :number_sign => name.push('#')
+      :other(char) => if not (char.is_space() or char.is_unsafe_to_print()) { name.push_char(char) }
+    }
+  }
+
+  expect parse("0s job {name} gold # {name}\n0s decline {name} gold") == [
+    Line { at: 0s, action: :job(name, [:gold]) },
+    Line { at: 0s, action: :decline(name, :gold) },
+  ]
+}
+
 fn problem_in(text: Str) -> Problem? {
   _ = parse(text) catch mistake { return mistake.problem }
   none
