@@ -9,9 +9,6 @@
 - **How is a late invoice made impossible?** Here the old package keeps at most one marker for each
   job, as a unique key would, and saves an invoice and its marker in one local transaction. To block
   a job is to save an abort marker in that place. A package that can't do both would be unsafe.
-- **May a job's name contain `#`?** Here `#` begins a comment even inside a word, so
-  `0s job order#12 gold invoicing` is a job named `order`, which is refused for having no system.
-  If it began one only after a space, that job would run, and `gold#note` would be a mistake.
 - **Should a run that outlasts the simulated clock be refused?** Here the clock stops at about 36,000
   years, and whatever is due later happens then, in the order that it was scheduled. The rules below
   still hold, but an invoice can then beat a block that was due before it.
@@ -25,6 +22,7 @@
 5. What's decided stays decided, whatever crashes and whatever arrives late or twice.
 6. The outcome that's printed for a job is what happened in every one of its systems.
 7. Once the nodes are up and messages get through, every accepted job finishes.
+8. Outside a comment, every word of a script is read whole, or the script is invalid.
 
 ## Other rules
 - The coordinator repeats a job's unanswered requests every 100ms, or after a tenth of the time that
@@ -46,5 +44,7 @@
 - A script's times are rounded down to the microsecond. One beyond the clock's end is invalid.
 - Any kind of space separates a script's words, even a no-break space. Its lines end with LF or CR LF,
   and any other line break between two words makes it invalid, even in a comment.
+- A zero-width character, such as U+200B, isn't a space, so a `#` right after one is part of a word.
+  A line with nothing else before its comment is still blank. One byte order mark may begin any line.
 - A system that a job names twice counts once. Two jobs with one name, or a `decline` that matches
   no job, make the script invalid. Names are compared byte for byte.

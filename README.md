@@ -35,7 +35,7 @@ To watch a late invoice being turned away, message by message, or to try a rando
     tmp/main run --trace examples/late-invoice.txt
     tmp/main generate --jobs 50 --seed 7 | tmp/main run --seed 7
 
-A script has a line for each thing that happens, and `#` begins a comment. A message takes 10ms.
+A script has a line for each thing that happens. A message takes 10ms.
 
 | Line | What happens at that time |
 |-|-|
@@ -47,6 +47,10 @@ A script has a line for each thing that happens, and `#` begins a comment. A mes
 | `0s delay to invoicing 300ms` | The next one arrives this much later. |
 | `0s repeat from workshop 2s` | The next one arrives twice, this far apart. |
 | `0s noise 20%` | From now on this share of messages is lost, delayed or repeated, as `--seed` chooses. |
+
+`#` begins a comment only where a word would begin: at the start of a line, also after a byte order
+mark, or after any kind of space. Anywhere else it's part of its word. So a job may be named
+`order#12`, but a name can't begin with `#`, and `invoicing#old` is an unknown system.
 
 A job ends as `committed`, `aborted` or `refused`. If a node that it needs is never restarted, it's
 left `committing` or `aborting` (it has a marker), `undecided` (it has none) or `not started`, and

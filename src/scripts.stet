@@ -48,10 +48,10 @@ pub fn parse(source: [u8]) -> List<Line> {
     text = bytes.utf8() else fail Mistake { line_number, problem: :not_utf8 }
     if is_several_lines(text) { fail Mistake { line_number, problem: :bad_line_end } }
 
-    (code, _comment) = text.trim_prefix(byte_order_mark).cut('#')
-    if code.is_blank() { continue }
+    words = words_before_comment(text)
+    if words.all(word => word.is_blank()) { continue }  // Even if it has zero-width characters.
 
-    line = parse_line(unicode.words(code)) catch problem { fail Mistake { line_number, problem } }
+    line = parse_line(words) catch problem { fail Mistake { line_number, problem } }
     if line.action is :job(name, systems) and jobs.put(name, systems) is not none {
       fail Mistake { line_number, problem: :repeated_job }
     }
@@ -74,6 +74,12 @@ fn is_several_lines(text: Str) -> Bool {
   unicode.trim(text).chars.any(char => {
     char is '\r' | '\u{b}' | '\u{c}' | '\u{85}' | '\u{2028}' | '\u{2029}'
   })
+}
+
+fn words_before_comment(text: Str) -> List<Str> {
+  var words = unicode.words(text.trim_prefix(byte_order_mark))
+  if words.find_where(word => word.starts_with("#")) is some(comment) { words.truncate(comment) }
+  words
 }
 
 fn parse_line(words: [Str]) -> Line {

@@ -30,6 +30,12 @@ test "comments and blank lines are skipped, but counted" {
   expect parse("# nothing\n\n1s") fails Mistake { line_number: 3, problem: :bad_action }
 }
 
+test "a line of zero-width characters is blank, but they aren't spaces" {
+  invisible = each("\u{200b}", "\u{2060}", "\u{feff}")
+  expect parse(" {invisible}\n {invisible} # nothing") == []
+  expect parse(" {invisible}# nothing") fails Mistake { line_number: 1, problem: :bad_time }
+}
+
 test "a script has to be UTF-8" {
   expect parse(['\n', 255]) fails Mistake { line_number: 2, problem: :not_utf8 }
 }
