@@ -98,6 +98,41 @@ test "a job with two holdouts is refused, whatever kind of space follows its nam
   })
 }
 
+test "a job that names all four systems is refused" with scenarios {
+  stdout = """
+    job    outcome  marker  gold  workshop  invoicing  hallmarks
+    tiara  refused  none    -     -         -          -
+
+    tiara is refused: neither invoicing nor hallmarks can prepare
+    1 job: 1 refused
+
+    """
+  with_tool(() => {
+    expect run_command("run", input: "0s job tiara gold workshop invoicing hallmarks\n")
+      == CommandResult { stdout }
+  })
+}
+
+test "a system counts even if it's named after many repeats of the others" with scenarios {
+  input = """
+    0s job crown hallmarks gold gold workshop gold workshop invoicing
+    0s job band gold gold gold gold gold workshop
+
+    """
+  stdout = """
+    job    outcome    marker              gold       workshop   invoicing  hallmarks
+    crown  refused    none                -          -          -          -
+    band   committed  commit in workshop  committed  committed  -          -
+
+    crown is refused: neither hallmarks nor invoicing can prepare
+    2 jobs: 1 committed, 1 refused
+
+    """
+  with_tool(() => {
+    expect run_command("run", input: input) == CommandResult { stdout }
+  })
+}
+
 test "a job may go by its order number" with scenarios {
   stdout = """
     job       outcome    marker               gold       workshop  invoicing  hallmarks

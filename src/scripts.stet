@@ -42,8 +42,23 @@ pub table Problem | message: LogLine {
 pub data Mistake { line_number: Int, problem: Problem }
 
 pub fn parse(source: [u8]) -> List<Line> {
+  // Each line that brings in a job is in the script, with its whole name and all of its systems.
+  claim if succeeds {
+    every bytes in source.split('\n').list() {
+      if bytes.utf8() is some(text) and is_job(words_before_comment(text)) {
+        any line in result { is_whole_job(line.action, words_before_comment(text)) }
+      }
+    }
+  }
+
   var lines = Map<Int, Line>(), jobs = Map<JobName, List<System>>()
   for index, bytes in source.split('\n').list() {
+    invariant every done, earlier in source.split('\n').list()[..index] {
+      if earlier.utf8() is some(text) and is_job(words_before_comment(text)) {
+        lines.get(done + 1) is some(line) and is_whole_job(line.action, words_before_comment(text))
+      }
+    }
+
     line_number = index + 1
     text = bytes.utf8() else fail Mistake { line_number, problem: :not_utf8 }
     if is_several_lines(text) { fail Mistake { line_number, problem: :bad_line_end } }
@@ -77,12 +92,30 @@ fn is_several_lines(text: Str) -> Bool {
 }
 
 fn words_before_comment(text: Str) -> List<Str> {
+  // These are the line's own words, whole and in order, up to the first that begins with `#`.
+  spec all = unicode.words(text.trim_prefix(byte_order_mark))
+  claim result.size <= all.size and result == all[..result.size]
+  claim every word in result { word[0] != '#' }
+  claim result.size == all.size or all[result.size][0] == '#'
+
   var words = unicode.words(text.trim_prefix(byte_order_mark))
   if words.find_where(word => word.starts_with("#")) is some(comment) { words.truncate(comment) }
   words
 }
 
+spec fn is_job(words: [Str]) -> Bool { words.size >= 2 and words[1] == "job" }
+
+// The words are TIME job NAME SYSTEM..., and the action has that name and just those systems.
+spec fn is_whole_job(action: Action, words: [Str]) -> Bool {
+  action is :job(name, systems)
+    and words.size == 3 + systems.size
+    and name == words[2]
+    and every index, system in systems { system.name == words[3 + index] }
+}
+
 fn parse_line(words: [Str]) -> Line {
+  claim if succeeds and is_job(words) { is_whole_job(result.action, words) }
+
   Line { at: parse_time(words[0]), action: parse_action(words[1..]) }
 }
 

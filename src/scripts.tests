@@ -122,6 +122,12 @@ test "a name is read whole, whatever follows its first character" (parts: List<N
   ]
 }
 
+test "a job keeps every system that its line names, in order" (systems: List<System>) {
+  names = systems.map(system => " {system.name}").join("")
+  expect parse("0s job ring{names}") == [Line { at: 0s, action: :job("ring", systems) }]
+  expect problem_in("0s job ring{names} silver") == :unknown_system
+}
+
 fn problem_in(text: Str) -> Problem? {
   _ = parse(text) catch mistake { return mistake.problem }
   none
