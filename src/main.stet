@@ -29,6 +29,10 @@ data GenerateOptions {
 Command is cli.Cli
 
 fn read_script(file: cli.File?) -> List<Line> {
+  // Nothing is left out between reading the bytes and returning their lines.
+  claim before scripts.parse(source) { io.Reader.read_all returned source }
+  claim if succeeds { scripts.parse returned result }
+
   bytes = io.reader_or_stdin(file?.path()).read_all()
   scripts.parse(bytes)
 }

@@ -1,4 +1,5 @@
 import server/scenarios { CommandResult, run_command }
+import ./plans { System }
 
 const mixed_day = """
   0s job ring gold workshop invoicing
@@ -130,6 +131,21 @@ test "a system counts even if it's named after many repeats of the others" with 
     """
   with_tool(() => {
     expect run_command("run", input: input) == CommandResult { stdout }
+  })
+}
+
+test "a job commits in just the systems that its line names, or is refused" (systems: List<System>)
+    with scenarios {
+  input = "0s job ring" + systems.map(system => " {system.name}").join("")
+  is_refused = systems.is_empty() or (systems.has(:invoicing) and systems.has(:hallmarks))
+  cells = System.all.map(system => {
+    if systems.has(system) and not is_refused { "committed" } else { "-" }
+  })
+
+  with_tool(() => {
+    row = run_command("run", input: input).stdout.lines()[1].words().list()
+    expect row[1] == if is_refused { "refused" } else { "committed" }
+    expect row.last_items(4) == cells
   })
 }
 

@@ -5,7 +5,7 @@ import ./cluster { Cluster }
 import ./coordinator { patience }
 import ./messages { JobName, Message }
 import ./network { Fault, Network, travel_times }
-import ./plans { Refusal, System }
+import ./plans { Refusal, System, has_two_holdouts }
 import ./scripts { Action, Line, Node }
 
 const shortest_retry_wait = 100ms
@@ -28,6 +28,7 @@ type Event = scripted(Action) | arrival(Message) | retry(Retry)
 type Retry { job: JobName, waited: Duration, incarnation: Int }
 
 type Simulation {
+  script: ProofOnly<List<Line>>,
   agenda: Agenda<Event> = Agenda(),
   network: Network,
   cluster: Cluster = Cluster(),
@@ -39,16 +40,30 @@ type Simulation {
   news_due: Int = 0,  // how many of the agenda's events are news
   observations: Deque<Observation> = Deque(),
 }
+  // A job keeps all of its systems on its way from the script to the coordinator.
+  claim every event in @agenda.events() { is_from(event, @script) }
+  claim every (job, systems) in @inbox.items() { has_job(@script, job, systems) }
+  claim has_scripted_plans(@cluster, @script) and has_scripted_refusals(@refusals, @script)
+  claim every method { @script == old @script }
 
 // No two of the script's jobs may have the same name.
 pub fn run<E>(script: [Line], seed: Int, observe: fn(Duration, Observation) fails E) -> Ending {
-  var simulation = Simulation { network: Network(seed) }, jobs = List<JobName>()
+  // Each job was accepted or refused on the whole of its line.
+  claim if succeeds { has_scripted_plans(result.cluster, script) }
+  claim if succeeds { has_scripted_refusals(result.refusals, script) }
+
+  var simulation = Simulation { script: proof_only(script), network: Network(seed) }
+  var jobs = List<JobName>()
   for line in script {
+    invariant simulation.script == script
+
     simulation.schedule(line.at, :scripted(line.action))
     if line.action is :job(name, _) { jobs.push(name) }
   }
 
   while simulation.agenda.advance() is some(event) {
+    invariant simulation.script == script
+
     simulation.handle(event)
     while simulation.observations.pop_front() is some(observation) {
       observe(simulation.agenda.now, observation)
@@ -58,17 +73,54 @@ pub fn run<E>(script: [Line], seed: Int, observe: fn(Duration, Observation) fail
   Ending { jobs, refusals: simulation.refusals, cluster: simulation.cluster }
 }
 
+spec fn has_job(script: [Line], job: Str, systems: [System]) -> Bool {
+  any line in script {
+    line.action is :job(name, named) and name == job and named == systems
+  }
+}
+
+spec fn is_from(event: Event, script: [Line]) -> Bool {
+  if event is :scripted(:job(job, systems)) { has_job(script, job, systems) } else { true }
+}
+
+// Each accepted job involves just the systems that its line names, and they aren't both holdouts.
+spec fn has_scripted_plans(cluster: Cluster, script: [Line]) -> Bool {
+  every job: JobName {
+    cluster.plan(job) is none or any line in script {
+      line.action is :job(name, systems)
+        and name == job
+        and not has_two_holdouts(systems)
+        and every system: System { cluster.involves(job, system) == systems.has(system) }
+    }
+  }
+}
+
+// Each refused job's line names both holdouts, or no system.
+spec fn has_scripted_refusals(refusals: Map<JobName, Refusal>, script: [Line]) -> Bool {
+  every job, _ in refusals {
+    any line in script {
+      line.action is :job(name, systems)
+        and name == job
+        and (systems.is_empty() or has_two_holdouts(systems))
+    }
+  }
+}
+
 // News is what could get a stalled job moving again.
 fn Event.is_news(self) -> Bool {
   self is :scripted(_) | :arrival(Message { body: :reply(_), .. })
 }
 
 fn Simulation.schedule(edit self, wait: Duration, take event: Event) {
+  proved require is_from(event, @script)
+
   if event.is_news() { @news_due += 1 }
   @agenda.add(wait, event)
 }
 
 fn Simulation.handle(edit self, event: Event) {
+  proved require is_from(event, @script)
+
   if event.is_news() { @news_due -= 1 }
   match event {
     :scripted(action) => @perform(action)
@@ -78,6 +130,8 @@ fn Simulation.handle(edit self, event: Event) {
 }
 
 fn Simulation.perform(edit self, action: Action) {
+  proved require is_from(:scripted(action), @script)
+
   match action {
     :job(name, systems) => {
       @inbox.push_back((name, systems))

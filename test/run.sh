@@ -18,6 +18,9 @@ expect_run "$ring 35ms restart coordinator" 0 '1 job: 1 committed'
 expect_run "$ring 15ms crash invoicing" 1 '1 job: 1 undecided'
 expect_run "$ring $ring" 2 'holdout: line 2: another job has this name'
 
+many=$(yes 'gold workshop' | head -n 100000 | tr '\n' ' ')
+expect_run "0s job tiara invoicing $many hallmarks" 0 '1 job: 1 refused'
+
 if [ -w /dev/full ]; then
   code=0
   printf '%b' "$ring" | "$PROGRAM" run > /dev/full || code=$?
