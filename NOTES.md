@@ -18,7 +18,8 @@
 2. A job commits everywhere exactly when its commit marker exists. An invoice is never saved without
    that marker, nor the marker without the invoice.
 3. A missing marker permits an abort only after a late invoice has been made impossible.
-4. A job that involves two systems that cannot prepare is refused before anything changes.
+4. A job that involves two systems that cannot prepare is refused before anything changes. So is any
+   that names both invoicing and hallmarks, whatever else its line names.
 5. What's decided stays decided, whatever crashes and whatever arrives late or twice.
 6. The outcome that's printed for a job is what happened in every one of its systems.
 7. Once the nodes are up and messages get through, every accepted job finishes.

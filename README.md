@@ -94,7 +94,9 @@ and that a job's name is new, are checked at run time.
 
 | Proved | Where the proof stops, and tests take over |
 |-|-|
-| Each row's outcome, marker and cells are true of the systems' own records. So `committed` means committed in all of the job's systems, and `refused` that no system has saved anything. src/meanings.stet defines each word. | Passing the script's jobs to the coordinator and to the table, and telling `refused` from `not started`. The header, the layout, the lines below the table, and printing it. |
+| If a script is read, each of its `job` lines gives a job with the line's whole name and exactly its systems, however many and in whatever order. A line's words are kept whole, up to the first that begins with `#`. | Splitting a line at its spaces, which a library does. Reading times and the other kinds of line, and that a valid script is read at all. |
+| Each job that a run accepts involves exactly the systems that its line names, and never both holdouts. Each that it refuses names both holdouts, or no system. | That every job does reach the coordinator once that's up. |
+| Each row's outcome, marker and cells are true of the systems' own records. So `committed` means committed in all of the job's systems, and `refused` that no system has saved anything. src/meanings.stet defines each word. | Passing the script's jobs to the table, and telling `refused` from `not started`. The header, the layout, the lines below the table, and printing it. |
 | `run` hands the simulator the whole script that it read. It gives 0 exactly when that was played and every job was closed or refused, unless output is lost. Then no system is left holding a promise for those jobs. | The list of jobs and refusals, which the simulator keeps. Passing that code on as the exit code, and the other codes. |
 | When a job's timer goes off, it's set again if the coordinator has any request for a system that's up. | Setting the first timer, ignoring those from before a crash, sending the requests, and waiting for restarts and late replies. So it's only tested that a whole run never ends too soon, and that it ends at all. |
 | The wait between repeats is worked out as NOTES.md says. | That the timers keep to it. |
@@ -107,7 +109,7 @@ and that a job's name is new, are checked at run time.
 - With no faults, an accepted job commits unless it's declined.
 - The simulated clock, network and timers. Runs with no noise are compared, event for event, with the
   plain simulator in src/plain_simulation.tests.
-- Reading and generating scripts, and printing the trace.
+- The rest of reading scripts, generating them, and printing the trace.
 - A script in test/ runs 100,000 jobs. A million took 13 seconds and 1.5 GB. A run is far slower if a
   holdout stays down while the coordinator keeps restarting, since each restart asks about every open
   job again: 2,000 jobs and 600 restarts make about 5 million events.
