@@ -1,18 +1,5 @@
 # Notes
 
-## Open questions about the spec
-- **Where is the marker of a job that involves no old system?** The spec says that every committed
-  job has one. Here the last system that the job names plays the old package's part: it commits at
-  once and keeps the marker. So the coordinator never decides a job itself.
-- **Which second system cannot prepare?** The spec refuses jobs with two, but names only one. Here
-  the office also has `hallmarks`, an old hallmark register.
-- **How is a late invoice made impossible?** Here the old package keeps at most one marker for each
-  job, as a unique key would, and saves an invoice and its marker in one local transaction. To block
-  a job is to save an abort marker in that place. A package that can't do both would be unsafe.
-- **Should a run that outlasts the simulated clock be refused?** Here the clock stops at about 36,000
-  years, and whatever is due later happens then, in the order that it was scheduled. The rules below
-  still hold, but an invoice can then beat a block that was due before it.
-
 ## Rules that must always hold
 1. No job is committed in one system and aborted in another.
 2. A job commits everywhere exactly when its commit marker exists. An invoice is never saved without
@@ -26,14 +13,20 @@
 8. Outside a comment, every word of a script is read whole, or the script is invalid.
 
 ## Other rules
+- In a job with no holdout, the last system that it names commits at once and keeps the marker. So the
+  coordinator never decides a job itself.
+- `hallmarks`, an old hallmark register, is the second system that cannot prepare.
+- A block is an abort marker, saved under the job's unique key. An invoice is saved in one transaction
+  with a commit marker under that same key, so only the first of the two can succeed.
 - The coordinator repeats a job's unanswered requests every 100ms, or after a tenth of the time that
-  it has waited for the job, in whole milliseconds, if that's longer. A job has one timer, so a request
-  that goes out between two rounds is repeated in the next. A restart begins the count again.
+  it has waited for the job, in whole milliseconds, if that's longer. A job has one retry timer, so a
+  request that goes out between two rounds is repeated in the next. A restart begins the count again.
 - The coordinator blocks a job that's still undecided after a second. After a restart, it blocks only
   once the search has found no marker, however long that takes, so a late invoice may still commit.
 - A job that a preparer declines is blocked like any other, so every aborted job has an abort marker.
   A holdout that declines saves one itself.
 - Recovery never sends an invoice again, even if every preparer had promised.
+- Recovery keeps one search for each job, so a long outage with many restarts may be slow.
 - While a job's holdout is down and its marker is unknown, the preparers keep their promises, however
   long that takes. A run ends when all that's left is to ask nodes that will never restart.
 - A job is `committing` or `aborting` until the coordinator has heard from all of its systems, even if
@@ -42,10 +35,13 @@
 - Messages that a node sent before it crashed still arrive. Those that reach it while it's down are lost.
 - A script's lines happen in order of time. Ties go in the order written, and before any message
   that's due then. Several faults on one link strike one message each, in turn.
-- A script's times are rounded down to the microsecond. One beyond the clock's end is invalid.
+- A script's times are rounded down to the microsecond.
+- The clock stops at about 36,000 years, and a run that outlasts it isn't refused.
 - Any kind of space separates a script's words, even a no-break space. Its lines end with LF or CR LF,
   and any other line break between two words makes it invalid, even in a comment.
 - A zero-width character, such as U+200B, isn't a space, so a `#` right after one is part of a word.
   A line with nothing else before its comment is still blank. One byte order mark may begin any line.
 - A system that a job names twice counts once. Two jobs with one name, or a `decline` that matches
   no job, make the script invalid. Names are compared byte for byte.
+- A closed pipe gives exit code 141, and other lost output gives 3.
+- Each of the table's columns is as wide as its longest cell.

@@ -52,6 +52,10 @@ A script has a line for each thing that happens. A message takes 10ms.
 mark, or after any kind of space. Anywhere else it's part of its word. So a job may be named
 `order#12`, but a name can't begin with `#`, and `invoicing#old` is an unknown system.
 
+The simulated clock stops at about 36,000 years. A longer time in a script is invalid, but a run that
+outlasts the clock isn't refused. Whatever is due later happens at that last moment, in the order that
+it was scheduled. The systems still agree, but an invoice can then beat a block that was due before it.
+
 A job ends as `committed`, `aborted` or `refused`. If a node that it needs is never restarted, it's
 left `committing` or `aborting` (it has a marker), `undecided` (it has none) or `not started`, and
 the exit code is 1. The code is 2 for a bad script or command line, and 3 if output was lost, or

@@ -136,6 +136,7 @@ fn problem_in(text: Str) -> Problem? {
 test problem_in {
   "job ring gold"                              => :bad_time
   "-1s job ring gold"                          => :bad_time
+  "37000y job ring gold"                       => :bad_time
   "0s delay to gold -1s"                       => :bad_time
   "0s melt ring"                               => :bad_action
   "0s job"                                     => :bad_job

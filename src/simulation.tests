@@ -40,6 +40,18 @@ test "a late invoice commits exactly when it beats the block, even if the search
   )
 }
 
+test "beyond the clock's end, an invoice beats a block that was due before it" {
+  (start, outcome) = each(("1y", Outcome.abort), ("30000y", Outcome.commit))
+  script = """
+    {start} delay to invoicing 20000y
+    {start} job ring invoicing
+    {start}1ms restart coordinator
+    {start}5ms delay to invoicing 10000y
+    {start}30ms crash coordinator
+    """
+  expect run(scripts.parse(script), 1, (_, _) => {}).cluster.marker("ring") == outcome
+}
+
 test "a second crash during recovery changes nothing" {
   second_crash = "{each(100..170)}ms restart coordinator"
   expect_outcome("0s delay to invoicing 1s\n100ms restart coordinator\n{second_crash}", :abort)
