@@ -1,36 +1,46 @@
 # Notes
 
 ## Rules that must always hold
-1. No job is committed in one system and aborted in another.
-2. A job commits everywhere exactly when its commit marker exists. An invoice is never saved without
+1. No attempt at a job is committed in one system and aborted in another.
+2. An attempt commits everywhere exactly when its commit marker exists. An invoice is never saved without
    that marker, nor the marker without the invoice.
 3. A missing marker permits an abort only after a late invoice has been made impossible.
 4. A job that involves two systems that cannot prepare is refused before anything changes. So is any
    that names both invoicing and hallmarks, whatever else its line names.
-5. What's decided stays decided, whatever crashes and whatever arrives late or twice.
-6. The outcome that's printed for a job is what happened in every one of its systems.
-7. Once the nodes are up and messages get through, every accepted job finishes.
+5. What's decided stays decided, whatever crashes and whatever arrives late or twice. The first marker
+   to be saved keeps its reason, and a message from one attempt changes nothing in another.
+6. The outcome that's printed for a job is what happened to its latest attempt in every one of its
+   systems. One that's printed as `aborted` is committed nowhere, in any attempt, and will never be
+   tried again.
+7. Once the nodes are up and messages get through, every accepted job finishes: it commits, or is
+   declined, or has had exactly as many attempts as `--attempts` allows, which is one without the option.
 8. Outside a comment, every word of a script is read whole, or the script is invalid.
+9. No job is done twice. At most one of its attempts ever commits, in any system, so it never has two
+   invoices, and no system holds promises for two of its attempts at once.
 
 ## Other rules
 - In a job with no holdout, the last system that it names commits at once and keeps the marker. So the
   coordinator never decides a job itself.
 - `hallmarks`, an old hallmark register, is the second system that cannot prepare.
-- A block is an abort marker, saved under the job's unique key. An invoice is saved in one transaction
+- A block is an abort marker, saved under the attempt's unique key. An invoice is saved in one transaction
   with a commit marker under that same key, so only the first of the two can succeed.
-- The coordinator repeats a job's unanswered requests every 100ms, or after a tenth of the time that
-  it has waited for the job, in whole milliseconds, if that's longer. A job has one retry timer, so a
-  request that goes out between two rounds is repeated in the next. A restart begins the count again.
-- The coordinator blocks a job that's still undecided after a second. After a restart, it blocks only
-  once the search has found no marker, however long that takes, so a late invoice may still commit.
-- A job that a preparer declines is blocked like any other, so every aborted job has an abort marker.
-  A holdout that declines saves one itself.
-- Recovery never sends an invoice again, even if every preparer had promised.
+- The coordinator repeats an attempt's unanswered requests every 100ms, or after a tenth of the time
+  that it has waited for the attempt, in whole milliseconds, if that's longer. An attempt has one timer,
+  so a request that goes out between two rounds is repeated in the next. A restart begins the wait again.
+- The coordinator blocks an attempt that's still undecided after a second. After a restart, it blocks
+  only once the search has found no marker, however long that takes, so a late invoice may still commit.
+- An attempt that a preparer declines is blocked like any other, so every aborted attempt has an abort
+  marker. A holdout that declines saves one itself.
+- Only the marker's reason decides whether a job is tried again. So a decline that the coordinator
+  forgets in a crash, or hears after it has given up, doesn't stop the next attempt. A keeper that would
+  have declined, but gets a block first, saves the block's reason.
+- The save that closes an aborted attempt also opens the next, so no crash loses it or resets the count.
+- Recovery never sends an attempt's invoice again, even if every preparer had promised.
 - Recovery keeps one search for each job, so a long outage with many restarts may be slow.
 - While a job's holdout is down and its marker is unknown, the preparers keep their promises, however
   long that takes. A run ends when all that's left is to ask nodes that will never restart.
-- A job is `committing` or `aborting` until the coordinator has heard from all of its systems, even if
-  they have all finished it.
+- A job is `committing`, `aborting` or `retrying` until the coordinator has heard from all of its
+  systems, even if they have all finished it. So a system that stays down holds up the next attempt.
 - A job that comes in while the coordinator is down waits for it to restart.
 - Messages that a node sent before it crashed still arrive. Those that reach it while it's down are lost.
 - A script's lines happen in order of time. Ties go in the order written, and before any message
