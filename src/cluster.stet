@@ -4,7 +4,7 @@
 part guarantees, liveness, safety
 
 import ./coordinator { Coordinator, Progress }
-import ./messages { Body, JobName, Message, Outcome, Reply, Request }
+import ./messages { Body, JobName, Marker, Message, Outcome, Reply, Request }
 import ./participant { Participant, Record, finished_work }
 import ./phases { Phase }
 import ./plans { Plan, System, has_two_holdouts }
@@ -14,6 +14,7 @@ pub type Cluster {
   participants: List<Participant>,
   sent: Set<Message>,
 } where participants.size == System.all.size
+  claim every system: System { @participants[Int(system)].system == system }
   // The nodes agree about each job.
   claim every job: JobName {
     is_sound(@coordinator.progress(job), records_of(@participants, job))
@@ -42,7 +43,7 @@ pub type Cluster {
 pub fn Cluster.new() -> Cluster {
   Cluster {
     coordinator: Coordinator(),
-    participants: List.filled(System.all.size, Participant()),
+    participants: System.all.map(system => Participant(system)),
     sent: Set(),
   }
 }
@@ -57,11 +58,11 @@ pub fn Cluster.involves(self, job: Str, system: System) -> Bool {
   @plan(job) is some(plan) and plan.involves(system)
 }
 
-pub fn Cluster.marker(self, job: Str) -> Outcome? { @record(job, (try @plan(job)).keeper).marker }
+pub fn Cluster.marker(self, job: Str) -> Marker? { @record(job, (try @plan(job)).keeper).marker }
 
 // Returns none until the coordinator has heard that every system has finished the job.
 pub fn Cluster.outcome(self, job: Str) -> Outcome? {
-  if @coordinator.progress(job)?.phase is some(:done(outcome)) { outcome } else { none }
+  if @coordinator.progress(job)?.phase is some(:done(marker)) { marker.outcome() } else { none }
 }
 
 pub fn Cluster.submit(edit self, job: Str, systems: [System]) -> List<Message> {

@@ -54,7 +54,7 @@ fn check_state(cluster: Cluster, systems: [System]) -> Outcome {
 
   healed = cluster.healed()
   outcome = healed.outcome(job) else panic("the job is stuck")
-  expect System.all.filter_map(system => healed.record(job, system).marker) == [outcome]
+  expect System.all.filter_map(system => healed.record(job, system).marker?.outcome()) == [outcome]
 
   for system in System.all {
     work = cluster.record(job, system).work

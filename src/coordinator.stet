@@ -1,6 +1,6 @@
 // The coordinator's disk and memory. It saves no decision: an outcome is saved only for the record,
 // after every system has carried it out.
-import ./messages { JobName, Message, Outcome, Reply }
+import ./messages { JobName, Marker, Message, Reply }
 import ./phases { Phase }
 import ./plans { Plan, System, has_two_holdouts }
 
@@ -9,7 +9,7 @@ pub const patience = 1s
 
 pub data Progress { plan: Plan, phase: Phase }
 
-type ClosedJob { plan: Plan, outcome: Outcome }
+type ClosedJob { plan: Plan, marker: Marker }
 
 pub type Coordinator {
   open: Map<JobName, Plan>,         // on disk
@@ -34,7 +34,7 @@ pub fn Coordinator.new() -> Coordinator {
 // Returns none if the job was never accepted.
 pub fn Coordinator.progress(self, job: Str) -> Progress? {
   if @closed.get(job) is some(closed) {
-    return Progress { plan: closed.plan, phase: :done(closed.outcome) }
+    return Progress { plan: closed.plan, phase: :done(closed.marker) }
   }
 
   // This is the recovery rule. If a crash has wiped a job's phase, search for its marker.
@@ -102,7 +102,7 @@ pub fn Coordinator.time_out(edit self, job: Str, waited: Duration) -> List<Messa
   }
 
   if waited >= patience and @progress(job) is some(Progress { plan, phase }) {
-    @enter(job, plan, phase.after_giving_up())
+    @enter(job, plan, phase.after_giving_up(plan))
   }
 
   @unanswered(job)
@@ -126,8 +126,8 @@ pub fn Coordinator.crash(edit self) {
 fn Coordinator.enter(edit self, job: Str, plan: Plan, take phase: Phase) {
   proved require if phase.may_send_invoice() { @may_send_invoice(job) }
 
-  if phase is :done(outcome) {
-    @closed[job] = ClosedJob { plan, outcome }
+  if phase is :done(marker) {
+    @closed[job] = ClosedJob { plan, marker }
     @open.swap_remove(job)
     @phases.swap_remove(job)
   } else {

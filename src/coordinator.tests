@@ -1,4 +1,5 @@
 import ./messages { Request }
+import ./plans { SystemSet }
 
 fn ask(system: System, request: Request) -> Message {
   Message { job: "ring", system, body: :request(request) }
@@ -50,9 +51,10 @@ test "after a crash it searches, then blocks, and only then aborts" {
   var coordinator = committing_ring()
   coordinator.crash()
   expect coordinator.time_out("ring", 0s) == [ask(:invoicing, :search)]
-  expect coordinator.receive("ring", :invoicing, :no_marker) == [ask(:invoicing, :block)]
+  expect coordinator.receive("ring", :invoicing, :no_marker)
+    == [ask(:invoicing, :block(:coordinator_crashed))]
   expect coordinator.receive("ring", :invoicing, :no_marker).is_empty()
-  expect coordinator.receive("ring", :invoicing, :marker(:abort))
+  expect coordinator.receive("ring", :invoicing, :marker(:abort(:coordinator_crashed)))
     == [ask(:gold, :finish(:abort)), ask(:workshop, :finish(:abort))]
 }
 
@@ -70,12 +72,24 @@ test "verdicts from before a crash don't lead to an invoice, or cut the search s
 
 test "a job that a preparer declines is blocked too" {
   var coordinator = preparing_ring()
-  expect coordinator.receive("ring", :gold, :declined) == [ask(:invoicing, :block)]
+  expect coordinator.receive("ring", :gold, :declined)
+    == [ask(:invoicing, :block(:declined(:gold)))]
   expect coordinator.receive("ring", :workshop, :declined).is_empty()
+  expect coordinator.time_out("ring", 1s) == [ask(:invoicing, :block(:declined(:gold)))]
 }
 
 test "a silent keeper is asked again for a second, and then asked to block" {
   var coordinator = committing_ring()
   expect coordinator.time_out("ring", 999ms) == [ask(:invoicing, :commit_now)]
-  expect coordinator.time_out("ring", 1s) == [ask(:invoicing, :block)]
+  expect coordinator.time_out("ring", 1s)
+    == [ask(:invoicing, :block(:timed_out(SystemSet.of([:invoicing]))))]
+}
+
+test "a timeout names just the preparers that were silent, whatever they say later" {
+  var coordinator = preparing_ring()
+  _ = coordinator.receive("ring", :gold, :promised)
+  block = ask(:invoicing, :block(:timed_out(SystemSet.of([:workshop]))))
+  expect coordinator.time_out("ring", 1s) == [block]
+  expect coordinator.receive("ring", :workshop, each(:promised, :declined)).is_empty()
+  expect coordinator.time_out("ring", 2s) == [block]
 }

@@ -48,13 +48,13 @@ pub proof fn abort_needs_a_block(cluster: Cluster, job: JobName, system: System)
   require cluster.record(job, system).work is :aborted
 
   // Nothing is aborted until an abort marker has taken the commit marker's place.
-  claim cluster.marker(job) == :abort
+  claim cluster.marker(job) is some(:abort(_))
 }
 
 pub proof fn outcome_is_true(cluster: Cluster, job: JobName, system: System) {
   // The coordinator reports only what the marker says, and what each of the job's systems has done.
   spec work = cluster.record(job, system).work
-  claim if cluster.outcome(job) is some(outcome) { cluster.marker(job) == outcome }
+  claim if cluster.outcome(job) is some(outcome) { cluster.marker(job)?.outcome() == outcome }
   claim if cluster.involves(job, system) and cluster.outcome(job) == :commit { work is :committed }
   claim if cluster.involves(job, system) and cluster.outcome(job) == :abort { work is :aborted }
 }
@@ -70,7 +70,7 @@ pub spec fn Cluster.is_on_course(self, job: Str) -> Bool {
     and now.phase is :preparing(_) | :committing | :finishing(:commit, _) | :done(:commit)
     and (every system: System { @record(job, system).work is not :declined | :aborted })
     and every message in @sent {
-      message.job != job or message.body is not :request(:block) | :reply(:declined)
+      message.job != job or message.body is not :request(:block(_)) | :reply(:declined)
     }
 }
 

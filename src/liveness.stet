@@ -39,7 +39,7 @@ spec fn answers_from(phase: Phase, plan: Plan) -> Int {
   match phase {
     :preparing(waiting) => preparer_count(waiting) + 1 + preparer_count(plan.preparers)
     :searching => 2 + preparer_count(plan.preparers)
-    :committing | :blocking => 1 + preparer_count(plan.preparers)
+    :committing | :blocking(_) => 1 + preparer_count(plan.preparers)
     :finishing(_, waiting) => preparer_count(waiting)
     :done(_) => 0
   }
@@ -62,7 +62,7 @@ spec fn is_answer(reply: Reply, request: Request) -> Bool {
   match request {
     :prepare => reply is :promised | :declined
     :finish(_) => reply is :finished
-    :commit_now | :block => reply is :marker(_)
+    :commit_now | :block(_) => reply is :marker(_)
     :search => reply is :marker(_) | :no_marker
   }
 }

@@ -9,9 +9,9 @@ spec fn is_true_status(label: Str, cluster: Cluster, job: Str) -> Bool {
     is_outsider = not cluster.involves(job, system)
     match label {
       "committed" => marker == :commit and (is_outsider or record.work is :committed)
-      "aborted" => marker == :abort and (is_outsider or record.work is :aborted)
+      "aborted" => marker is some(:abort(_)) and (is_outsider or record.work is :aborted)
       "committing" => marker == :commit and (is_outsider or record.work is :prepared | :committed)
-      "aborting" => marker == :abort and record.work is not :committed
+      "aborting" => marker is some(:abort(_)) and record.work is not :committed
       "undecided" => record.marker is none and record.work is not :committed | :aborted
       "refused" | "not started" => is_outsider and record == Record {}
       else => false
@@ -21,8 +21,8 @@ spec fn is_true_status(label: Str, cluster: Cluster, job: Str) -> Bool {
 
 spec fn is_true_marker(cell: Str, cluster: Cluster, job: Str) -> Bool {
   (cluster.marker(job) is not none or cell == "none") and every system: System {
-    if cluster.record(job, system).marker is some(outcome) {
-      cell == "{outcome.name} in {system.name}"
+    if cluster.record(job, system).marker is some(marker) {
+      cell == "{marker.outcome().name} in {system.name}"
     }
   }
 }

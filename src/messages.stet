@@ -1,18 +1,26 @@
 // What the coordinator and the systems say to each other. The systems never talk among themselves.
-import ./plans { System }
+import ./plans { System, SystemSet }
 
 pub type JobName = Text
 
 pub type Outcome = commit | abort
+
+pub type Reason = declined(System) | timed_out(SystemSet) | coordinator_crashed
+
+pub type Marker = commit | abort(Reason)
+
+pub fn Marker.outcome(self) -> Outcome {
+  if self is :commit { :commit } else { :abort }
+}
 
 pub type Request =
   | prepare          // Asks a preparer to promise that it can commit.
   | finish(Outcome)  // Tells a preparer what the marker says.
   | commit_now       // Asks the keeper to save its work, such as an invoice, and a commit marker.
   | search           // Asks the keeper for its marker.
-  | block            // Asks the keeper to save an abort marker, unless it has a marker already.
+  | block(Reason)    // Asks the keeper to save an abort marker, unless it has a marker already.
 
-pub type Reply = promised | declined | finished | marker(Outcome) | no_marker
+pub type Reply = promised | declined | finished | marker(Marker) | no_marker
 
 pub type Body = request(Request) | reply(Reply)
 

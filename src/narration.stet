@@ -33,12 +33,12 @@ table describe_body(body: Body) -> Str {
   :request(:finish(:abort))  => "abort"
   :request(:commit_now)      => "commit with a marker"
   :request(:search)          => "search for a marker"
-  :request(:block)           => "block late attempts"
+  :request(:block(_))        => "block late attempts"
   :reply(:promised)          => "promised"
   :reply(:declined)          => "declined"
   :reply(:finished)          => "finished"
   :reply(:marker(:commit))   => "the marker says commit"
-  :reply(:marker(:abort))    => "the marker says abort"
+  :reply(:marker(:abort(_))) => "the marker says abort"
   :reply(:no_marker)         => "no marker"
 }
 

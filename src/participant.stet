@@ -1,32 +1,33 @@
 // The rules that each of the office's systems follows, as a job's preparer or as its keeper.
-import ./messages { JobName, Outcome, Reply, Request }
+import ./messages { JobName, Marker, Outcome, Reply, Request }
+import ./plans { System }
 
 // What has become of a system's share of a job. In the invoicing package, that's the invoice.
 pub type Work = untouched | prepared | declined | committed | aborted
 
 // All that a system has saved about a job. It's written in one local transaction.
-pub data Record { work: Work = :untouched, marker: Outcome? = none }
+pub data Record { work: Work = :untouched, marker: Marker? = none }
 
 // A system saves before it replies, and keeps nothing in memory, so a crash loses only messages.
-pub type Participant { records: Map<JobName, Record> }
+pub type Participant { pub readonly system: System, records: Map<JobName, Record> }
 
-pub fn Participant.new() -> Participant { Participant { records: Map() } }
+pub fn Participant.new(system: System) -> Participant { Participant { system, records: Map() } }
 
 pub fn Participant.record(self, job: Str) -> Record { @records.get(job) else Record {} }
 
 // `is_willing` is the system's own verdict on the job, such as whether there's enough gold. It may
 // differ each time that a request is repeated, and only the first verdict counts.
 pub fn Participant.receive(edit self, job: Str, request: Request, is_willing: Bool) -> Reply {
-  claim @record(job) == (old self).record(job).after(request, is_willing)
+  claim @record(job) == (old self).record(job).after(@system, request, is_willing)
   claim result == @record(job).reply_to(request)
   claim every other: JobName { other == job or @record(other) == (old self).record(other) }
 
-  record = @record(job).after(request, is_willing)
+  record = @record(job).after(@system, request, is_willing)
   @records[job] = record
   record.reply_to(request)
 }
 
-pub fn Record.after(self, request: Request, is_willing: Bool) -> Record {
+pub fn Record.after(self, system: System, request: Request, is_willing: Bool) -> Record {
   // A marker is never replaced, and an invoice that arrives after it changes nothing.
   claim if @marker is not none { result.marker == @marker }
   claim if @marker is not none and request is :commit_now { result == self }
@@ -39,9 +40,10 @@ pub fn Record.after(self, request: Request, is_willing: Bool) -> Record {
     // An abort is saved even for untouched work, so that a late `prepare` can't leave it in doubt.
     :finish(outcome) => Record { ..self, work: finished_work(outcome) }
     // A keeper that declines saves an abort marker, or a second copy of the request could commit.
-    :commit_now if @marker is none => decided(if is_willing { :commit } else { :abort })
-    :block if @marker is none => decided(:abort)
-    :prepare | :commit_now | :block | :search => self
+    :commit_now if @marker is none =>
+      decided(if is_willing { :commit } else { :abort(:declined(system)) })
+    :block(reason) if @marker is none => decided(:abort(reason))
+    :prepare | :commit_now | :block(_) | :search => self
   }
 }
 
@@ -49,8 +51,8 @@ pub fn Record.reply_to(self, request: Request) -> Reply {
   match request {
     :prepare => if @work is :prepared | :committed { :promised } else { :declined }
     :finish(_) => :finished
-    :commit_now | :search | :block => if @marker is some(outcome) {
-      :marker(outcome)
+    :commit_now | :search | :block(_) => if @marker is some(marker) {
+      :marker(marker)
     } else {
       :no_marker
     }
@@ -62,4 +64,4 @@ pub table finished_work(outcome: Outcome) -> Work {
   :abort  => :aborted
 }
 
-fn decided(outcome: Outcome) -> Record { Record { work: finished_work(outcome), marker: outcome } }
+fn decided(marker: Marker) -> Record { Record { work: finished_work(marker.outcome()), marker } }

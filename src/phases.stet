@@ -1,15 +1,15 @@
 // The coordinator's rules for one job: what it asks in each phase, and what each reply leads to.
-import ./messages { Outcome, Reply, Request }
-import ./plans { Plan, System }
+import ./messages { Marker, Reason, Reply, Request }
+import ./plans { Plan, System, SystemSet }
 
 // A list holds the preparers that have yet to answer.
 pub type Phase =
   | preparing(List<System>)
   | committing
   | searching
-  | blocking
-  | finishing(Outcome, List<System>)
-  | done(Outcome)
+  | blocking(Reason)
+  | finishing(Marker, List<System>)
+  | done(Marker)
 
 pub fn Phase.first(plan: Plan) -> Phase { await_promises(plan.preparers) }
 
@@ -19,37 +19,40 @@ pub fn Phase.request_for(self, plan: Plan, system: System) -> Request? {
     :preparing(waiting) if waiting.has(system) => :prepare
     :committing if system == plan.keeper => :commit_now
     :searching if system == plan.keeper => :search
-    :blocking if system == plan.keeper => :block
-    :finishing(outcome, waiting) if waiting.has(system) => :finish(outcome)
+    :blocking(reason) if system == plan.keeper => :block(reason)
+    :finishing(marker, waiting) if waiting.has(system) => :finish(marker.outcome())
     else => none
   }
 }
 
 pub fn Phase.after_reply(self, plan: Plan, sender: System, reply: Reply) -> Phase {
   // The coordinator learns an outcome only from a marker, and never from the lack of one.
-  claim result.outcome() == @outcome()
-    or (reply is :marker(outcome) and result.outcome() == outcome)
+  claim result.marker() == @marker() or (reply is :marker(marker) and result.marker() == marker)
 
   match (self, reply) {
     (:preparing(waiting), :promised) => await_promises(waiting.filter(system => system != sender))
-    (:preparing(_), :declined) => :blocking
+    (:preparing(_), :declined) => :blocking(:declined(sender))
     // An invoice that was sent before the crash may still be on its way, so this is no abort yet.
-    (:searching, :no_marker) => :blocking
-    (:committing | :searching | :blocking, :marker(outcome)) =>
-      await_finish(outcome, plan.preparers)
-    (:finishing(outcome, waiting), :finished) =>
-      await_finish(outcome, waiting.filter(system => system != sender))
+    (:searching, :no_marker) => :blocking(:coordinator_crashed)
+    (:committing | :searching | :blocking(_), :marker(marker)) =>
+      await_finish(marker, plan.preparers)
+    (:finishing(marker, waiting), :finished) =>
+      await_finish(marker, waiting.filter(system => system != sender))
     else => self  // The reply is a second copy, or belongs to an earlier phase.
   }
 }
 
 // Giving up is safe at any time. If the invoice was saved after all, the block finds its marker.
-pub fn Phase.after_giving_up(self) -> Phase {
-  if self is :preparing(_) | :committing { :blocking } else { self }
+pub fn Phase.after_giving_up(self, plan: Plan) -> Phase {
+  match self {
+    :preparing(waiting) => :blocking(:timed_out(SystemSet.of(waiting)))
+    :committing => :blocking(:timed_out(SystemSet.of([plan.keeper])))
+    else => self
+  }
 }
 
-pub spec fn Phase.outcome(self) -> Outcome? {
-  if self is :finishing(outcome, _) | :done(outcome) { outcome } else { none }
+pub spec fn Phase.marker(self) -> Marker? {
+  if self is :finishing(marker, _) | :done(marker) { marker } else { none }
 }
 
 pub spec fn Phase.may_send_invoice(self) -> Bool { self is :preparing(_) | :committing }
@@ -58,6 +61,6 @@ fn await_promises(take waiting: List<System>) -> Phase {
   if waiting.is_empty() { :committing } else { :preparing(waiting) }
 }
 
-fn await_finish(outcome: Outcome, take waiting: List<System>) -> Phase {
-  if waiting.is_empty() { :done(outcome) } else { :finishing(outcome, waiting) }
+fn await_finish(marker: Marker, take waiting: List<System>) -> Phase {
+  if waiting.is_empty() { :done(marker) } else { :finishing(marker, waiting) }
 }

@@ -7,6 +7,19 @@ pub table System | can_prepare: Bool {
   hallmarks      | false
 }
 
+// Every message has room for one of these, so it's a flag for each system and not a list.
+pub type SystemSet { flags: [Bool; 4] }
+
+pub fn SystemSet.of(systems: [System]) -> SystemSet {
+  claim every system: System { result.has(system) == systems.has(system) }
+
+  var flags = [false; 4]
+  for system in System.all { flags[Int(system)] = systems.has(system) }
+  SystemSet { flags }
+}
+
+pub fn SystemSet.has(self, system: System) -> Bool { @flags[Int(system)] }
+
 // The preparers promise to commit. Then the keeper commits at once, and its marker decides the job.
 pub type Plan { pub readonly preparers: List<System>, pub readonly keeper: System }
   claim every system in @preparers { system.can_prepare and system != @keeper }

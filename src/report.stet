@@ -72,7 +72,7 @@ fn status_of(ending: Ending, job: Str) -> Status {
     (some(:commit), _) => :committed
     (some(:abort), _) => :aborted
     (none, some(:commit)) => :committing
-    (none, some(:abort)) => :aborting
+    (none, some(:abort(_))) => :aborting
     (none, none) => :undecided
   }
 }
@@ -82,8 +82,8 @@ fn row_for(ending: Ending, job: Str) -> List<Text> {
   claim is_true_row(result, ending.cluster, job)
 
   cluster = ending.cluster
-  marker = if cluster.plan(job) is some(plan) and cluster.marker(job) is some(outcome) {
-    "{outcome.name} in {plan.keeper.name}"
+  marker = if cluster.plan(job) is some(plan) and cluster.marker(job) is some(saved) {
+    "{saved.outcome().name} in {plan.keeper.name}"
   } else {
     "none"
   }

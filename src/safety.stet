@@ -21,7 +21,7 @@ spec fn follows_marker(system: System, plan: Plan, records: [Record]) -> Bool {
   record = record_at(records, system)
   if system == plan.keeper {
     return record.work
-      == if record.marker is some(outcome) { finished_work(outcome) } else { :untouched }
+      == if record.marker is some(marker) { finished_work(marker.outcome()) } else { :untouched }
   }
 
   if not plan.preparers.has(system) { return record == Record {} }
@@ -29,7 +29,7 @@ spec fn follows_marker(system: System, plan: Plan, records: [Record]) -> Bool {
   record.marker is none and match marker_of(plan, records) {
     none => record.work is :untouched | :prepared | :declined
     some(:commit) => record.work is :prepared | :committed
-    some(:abort) => record.work is not :committed
+    some(:abort(_)) => record.work is not :committed
   }
 }
 
@@ -42,12 +42,12 @@ spec fn is_founded(phase: Phase, plan: Plan, records: [Record]) -> Bool {
         waiting.has(system) or has_promised(system, plan, records)
       }
     :committing => every system in plan.preparers { has_promised(system, plan, records) }
-    :searching | :blocking => true
-    :finishing(outcome, waiting) => marker_of(plan, records) == outcome
+    :searching | :blocking(_) => true
+    :finishing(marker, waiting) => marker_of(plan, records) == marker
       and not waiting.is_empty()
       and (every system in waiting { plan.preparers.has(system) })
       and every system in plan.preparers { waiting.has(system) or has_finished(system, records) }
-    :done(outcome) => marker_of(plan, records) == outcome
+    :done(marker) => marker_of(plan, records) == marker
       and every system in plan.preparers { has_finished(system, records) }
   }
 }
@@ -56,24 +56,26 @@ spec fn is_founded(phase: Phase, plan: Plan, records: [Record]) -> Bool {
 spec fn is_justified(body: Body, system: System, plan: Plan, records: [Record]) -> Bool {
   match body {
     :request(:prepare) => plan.preparers.has(system)
-    :request(:finish(outcome)) => plan.preparers.has(system) and marker_of(plan, records) == outcome
+    :request(:finish(outcome)) =>
+      plan.preparers.has(system) and marker_of(plan, records)?.outcome() == outcome
     :request(:commit_now) => system == plan.keeper
       and every preparer in plan.preparers { has_promised(preparer, plan, records) }
-    :request(:search | :block) => system == plan.keeper
+    :request(:search | :block(_)) => system == plan.keeper
     :reply(:promised) => has_promised(system, plan, records)
     :reply(:finished) => has_finished(system, records)
-    :reply(:marker(outcome)) => marker_of(plan, records) == outcome
+    :reply(:marker(marker)) => marker_of(plan, records) == marker
     :reply(:declined | :no_marker) => true  // These lead only to a block, which is always safe.
   }
 }
 
-spec fn marker_of(plan: Plan, records: [Record]) -> Outcome? {
+spec fn marker_of(plan: Plan, records: [Record]) -> Marker? {
   record_at(records, plan.keeper).marker
 }
 
 // Only an abort marker releases a preparer from its promise.
 spec fn has_promised(system: System, plan: Plan, records: [Record]) -> Bool {
-  record_at(records, system).work is :prepared | :committed or marker_of(plan, records) == :abort
+  record_at(records, system).work is :prepared | :committed
+    or marker_of(plan, records) is some(:abort(_))
 }
 
 spec fn has_finished(system: System, records: [Record]) -> Bool {
@@ -90,7 +92,7 @@ proof fn request_keeps_sound(
 ) {
   require is_sound(progress, records),
     is_justified(:request(request), system, progress.plan, records)
-  require record_at(next, system) == record_at(records, system).after(request, is_willing)
+  require record_at(next, system) == record_at(records, system).after(system, request, is_willing)
   require every other: System {
     other == system or record_at(next, other) == record_at(records, other)
   }

@@ -3,6 +3,7 @@ import ./messages { Outcome, Request }
 import ./network { Percent }
 import ./participant { Work }
 import ./plain_simulation { Trace }
+import ./plans { SystemSet }
 import ./scripts
 
 // Runs the spec's job. With no faults, it's prepared at 10ms, invoiced at 30ms and committed at
@@ -18,7 +19,7 @@ fn ring_work(cluster: Cluster) -> List<Work> {
 fn expect_outcome(faults: Str, outcome: Outcome) {
   cluster = run_ring(faults)
   expect cluster.outcome("ring") == outcome
-  expect cluster.record("ring", :invoicing).marker == outcome
+  expect cluster.record("ring", :invoicing).marker?.outcome() == outcome
   expect ring_work(cluster)
     == List.filled(3, if outcome is :commit { Work.committed } else { :aborted })
 }
@@ -49,7 +50,7 @@ test "beyond the clock's end, an invoice beats a block that was due before it" {
     {start}5ms delay to invoicing 10000y
     {start}30ms crash coordinator
     """
-  expect run(scripts.parse(script), 1, (_, _) => {}).cluster.marker("ring") == outcome
+  expect run(scripts.parse(script), 1, (_, _) => {}).cluster.marker("ring")?.outcome() == outcome
 }
 
 test "a second crash during recovery changes nothing" {
@@ -106,6 +107,8 @@ test "a noise line replaces the one before it" {
   _ = run(script, 1, (_, observation) => { expect observation is not :faulted(_, _) })
 }
 
+const overdue_block = Request.block(:timed_out(SystemSet.of([:invoicing])))
+
 // The times in milliseconds at which the ring's request was sent, to a system that was down.
 fn unheard_at(faults: Str, request: Request) -> List<Int> {
   var times = List<Int>()
@@ -121,11 +124,11 @@ fn unheard_at(faults: Str, request: Request) -> List<Int> {
 test "a request is repeated every 100ms, and then after a tenth of the time so far" {
   outage = "0s crash invoicing\n2s restart invoicing"
   expect unheard_at(outage, :commit_now) == [20, 100, 200, 300, 400, 500, 600, 700, 800, 900]
-  expect unheard_at(outage, :block) == [1000, 1100, 1210, 1331, 1464, 1610, 1771, 1948]
+  expect unheard_at(outage, overdue_block) == [1000, 1100, 1210, 1331, 1464, 1610, 1771, 1948]
 }
 
 test "the waits go on growing through a long outage" {
-  times = unheard_at("0s crash invoicing\n30d restart invoicing", :block)
+  times = unheard_at("0s crash invoicing\n30d restart invoicing", overdue_block)
   expect times.size == 155
   for index in 1..times.size {
     expect times[index] - times[index - 1] == times[index - 1] / 10
