@@ -2,7 +2,7 @@
 import ./messages { Outcome }
 import ./phases { Phase }
 
-const job = "ring"
+const ring = Attempt.first("ring")
 
 type Step = deliver(Message, is_willing: Bool) | time_out(Duration) | crash
 
@@ -21,7 +21,7 @@ fn Cluster.possible_steps(self) -> List<Step> {
 fn Cluster.after(take self, step: Step) -> Cluster {
   match step {
     :deliver(message, is_willing) => _ = @deliver(message, is_willing)
-    :time_out(waited) => _ = @time_out(job, waited)
+    :time_out(waited) => _ = @time_out(ring, waited)
     :crash => @crash_coordinator()
   }
 
@@ -36,29 +36,29 @@ fn Cluster.snapshot(self, edit bits: Map<Message, Int>) -> Snapshot {
   }
 
   Snapshot {
-    phase: @coordinator.progress(job)?.phase,
-    records: System.all.map(system => @record(job, system)),
+    phase: @coordinator.progress(ring)?.phase,
+    records: System.all.map(system => @record(ring, system)),
     sent,
   }
 }
 
 // Lets the job finish with no more faults, after a single round of retries.
 fn Cluster.healed(take self) -> Cluster {
-  var in_flight = @time_out(job, 0s)
+  var in_flight = @time_out(ring, 0s)
   while in_flight.pop() is some(message) { in_flight.append(@deliver(message, true)) }
   self
 }
 
 fn check_state(cluster: Cluster, systems: [System]) -> Outcome {
-  expect can_finish(cluster, job, 0s, true)
+  expect can_finish(cluster, ring, 0s, true)
 
   healed = cluster.healed()
-  outcome = healed.outcome(job) else panic("the job is stuck")
-  expect System.all.filter_map(system => healed.record(job, system).marker?.outcome()) == [outcome]
+  outcome = healed.outcome(ring) else panic("the job is stuck")
+  expect System.all.filter_map(system => healed.record(ring, system).marker?.outcome()) == [outcome]
 
   for system in System.all {
-    work = cluster.record(job, system).work
-    final_work = healed.record(job, system).work
+    work = cluster.record(ring, system).work
+    final_work = healed.record(ring, system).work
     if work is :committed | :aborted { expect final_work == work }
     if systems.has(system) {
       expect final_work == if outcome is :commit { :committed } else { :aborted }
@@ -72,7 +72,7 @@ fn check_state(cluster: Cluster, systems: [System]) -> Outcome {
 
 fn explore(systems: [System]) {
   var start = Cluster()
-  _ = start.submit(job, systems)
+  _ = start.submit("ring", systems)
 
   var pending: List<Cluster> = [start]
   var seen = Set<Snapshot>(), bits = Map<Message, Int>(), outcomes = Set<Outcome>()
@@ -98,6 +98,6 @@ test "so can a job with no holdout, or with no preparer" {
 
 test "a refused job leaves no trace" {
   var cluster = Cluster()
-  expect cluster.submit(job, [:gold, :invoicing, :hallmarks]) fails :two_holdouts(_, _)
+  expect cluster.submit("ring", [:gold, :invoicing, :hallmarks]) fails :two_holdouts(_, _)
   expect cluster == Cluster()
 }

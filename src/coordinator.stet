@@ -1,28 +1,28 @@
 // The coordinator's disk and memory. It saves no decision: an outcome is saved only for the record,
 // after every system has carried it out.
-import ./messages { JobName, Marker, Message, Reply }
+import ./messages { Attempt, Marker, Message, Reply }
 import ./phases { Phase }
 import ./plans { Plan, System, has_two_holdouts }
 
-// How long a job may go undecided before the coordinator blocks it, to free its preparers.
+// How long an attempt may go undecided before the coordinator blocks it, to free its preparers.
 pub const patience = 1s
 
 pub data Progress { plan: Plan, phase: Phase }
 
-type ClosedJob { plan: Plan, marker: Marker }
+type ClosedAttempt { plan: Plan, marker: Marker }
 
 pub type Coordinator {
-  open: Map<JobName, Plan>,         // on disk
-  closed: Map<JobName, ClosedJob>,  // on disk
-  phases: Map<JobName, Phase>,      // in memory
+  open: Map<Attempt, Plan>,             // on disk
+  closed: Map<Attempt, ClosedAttempt>,  // on disk
+  phases: Map<Attempt, Phase>,          // in memory
 }
-  // A job is never closed only in memory.
-  claim every job: JobName { @phases.get(job) is not some(:done(_)) }
-  // Once it has stopped trying to commit a job, it never tries again.
+  // An attempt is never closed only in memory.
+  claim every attempt: Attempt { @phases.get(attempt) is not some(:done(_)) }
+  // Once it has stopped trying to commit an attempt, it never goes back to it.
   claim every method {
-    every job: JobName {
-      if (old self).progress(job) is not none and @may_send_invoice(job) {
-        (old self).may_send_invoice(job)
+    every attempt: Attempt {
+      if (old self).progress(attempt) is not none and @may_send_invoice(attempt) {
+        (old self).may_send_invoice(attempt)
       }
     }
   }
@@ -31,20 +31,20 @@ pub fn Coordinator.new() -> Coordinator {
   Coordinator { open: Map(), closed: Map(), phases: Map() }
 }
 
-// Returns none if the job was never accepted.
-pub fn Coordinator.progress(self, job: Str) -> Progress? {
-  if @closed.get(job) is some(closed) {
+// Returns none if the attempt was never begun.
+pub fn Coordinator.progress(self, attempt: Attempt) -> Progress? {
+  if @closed.get(attempt) is some(closed) {
     return Progress { plan: closed.plan, phase: :done(closed.marker) }
   }
 
-  // This is the recovery rule. If a crash has wiped a job's phase, search for its marker.
-  Progress { plan: try @open.get(job), phase: @phases.get(job) else :searching }
+  // This is the recovery rule. If a crash has wiped an attempt's phase, search for its marker.
+  Progress { plan: try @open.get(attempt), phase: @phases.get(attempt) else :searching }
 }
 
-pub fn Coordinator.open_jobs(self) -> List<JobName> {
-  // Recovery works through this list, so no unfinished job may be missing from it.
-  claim every job: JobName {
-    if @progress(job) is some(now) and now.phase is not :done(_) { result.has(job) }
+pub fn Coordinator.open_attempts(self) -> List<Attempt> {
+  // Recovery works through this list, so no unfinished attempt may be missing from it.
+  claim every attempt: Attempt {
+    if @progress(attempt) is some(now) and now.phase is not :done(_) { result.has(attempt) }
   }
 
   @open.keys()
@@ -52,119 +52,129 @@ pub fn Coordinator.open_jobs(self) -> List<JobName> {
 
 // Saves a new job's plan, and returns the requests to send.
 pub fn Coordinator.submit(edit self, job: Str, systems: [System]) -> List<Message> {
-  require @progress(job) is none
+  require @progress(Attempt.first(job)) is none
 
+  spec first = Attempt.first(job)
   claim fails == (systems.is_empty() or has_two_holdouts(systems))
   claim if fails { identical(self, old self) }
   claim if succeeds {
-    @progress(job) is some(now) and now.phase == Phase.first(now.plan)
+    @progress(first) is some(now) and now.phase == Phase.first(now.plan)
   }
 
-  claim if succeeds and @progress(job) is some(now) {
+  claim if succeeds and @progress(first) is some(now) {
     every system: System { now.plan.involves(system) == systems.has(system) }
   }
 
-  claim if succeeds { @calls_for(job, result) }
-  claim every other: JobName {
-    other == job or @progress(other) == (old self).progress(other)
+  claim if succeeds { @calls_for(first, result) }
+  claim every other: Attempt {
+    other == first or @progress(other) == (old self).progress(other)
   }
 
-  plan = Plan.for_systems(systems)
-  @phases[job] = Phase.first(plan)
-  @open[job] = plan
-  @unanswered(job)
+  @begin(Attempt.first(job), Plan.for_systems(systems))
 }
 
 // Returns only the requests that the reply makes new. Repeating the others is left to `time_out`.
-pub fn Coordinator.receive(edit self, job: Str, sender: System, reply: Reply) -> List<Message> {
-  claim (old self).progress(job) is some(was)
-    and @progress(job) is some(now)
+pub fn Coordinator.receive(
+  edit self,
+  attempt: Attempt,
+  sender: System,
+  reply: Reply,
+) -> List<Message> {
+  claim (old self).progress(attempt) is some(was)
+    and @progress(attempt) is some(now)
     and now.plan == was.plan
     and now.phase == was.phase.after_reply(was.plan, sender, reply)
-  claim @calls_for(job, result)
-  claim every other: JobName {
-    other == job or @progress(other) == (old self).progress(other)
+  claim @calls_for(attempt, result)
+  claim every other: Attempt {
+    other == attempt or @progress(other) == (old self).progress(other)
   }
 
-  Progress { plan, phase } = @progress(job) else panic("systems reply only about accepted jobs")
-  already_sent = @unanswered(job)
-  @enter(job, plan, phase.after_reply(plan, sender, reply))
-  @unanswered(job).filter(message => not already_sent.has(message))
+  Progress { plan, phase } =
+    @progress(attempt) else panic("systems reply only about attempts that were begun")
+  already_sent = @unanswered(attempt)
+  @enter(attempt, plan, phase.after_reply(plan, sender, reply))
+  @unanswered(attempt).filter(message => not already_sent.has(message))
 }
 
-// Returns the requests to send for a job that has taken `waited` since it was submitted or
+// Returns the requests to send for an attempt that has taken `waited` since it was submitted or
 // recovered.
-pub fn Coordinator.time_out(edit self, job: Str, waited: Duration) -> List<Message> {
-  claim if waited >= 1s { not @may_send_invoice(job) }
-  claim @calls_for(job, result) and @leaves_nobody_out(job, result)
-  claim every other: JobName {
-    other == job or @progress(other) == (old self).progress(other)
+pub fn Coordinator.time_out(edit self, attempt: Attempt, waited: Duration) -> List<Message> {
+  claim if waited >= 1s { not @may_send_invoice(attempt) }
+  claim @calls_for(attempt, result) and @leaves_nobody_out(attempt, result)
+  claim every other: Attempt {
+    other == attempt or @progress(other) == (old self).progress(other)
   }
 
-  if waited >= patience and @progress(job) is some(Progress { plan, phase }) {
-    @enter(job, plan, phase.after_giving_up(plan))
+  if waited >= patience and @progress(attempt) is some(Progress { plan, phase }) {
+    @enter(attempt, plan, phase.after_giving_up(plan))
   }
 
-  @unanswered(job)
+  @unanswered(attempt)
 }
 
 pub fn Coordinator.crash(edit self) {
   // Recovery never sends an invoice again.
-  claim every job: JobName { not @may_send_invoice(job) }
+  claim every attempt: Attempt { not @may_send_invoice(attempt) }
 
-  // A closed job stays closed. For any other, it knows nothing until it has searched for the
+  // A closed attempt stays closed. For any other, it knows nothing until it has searched for the
   // marker.
-  claim every job: JobName {
-    if (old self).progress(job) is some(was) {
-      @progress(job)?.phase == if was.phase is :done(_) { was.phase } else { :searching }
+  claim every attempt: Attempt {
+    if (old self).progress(attempt) is some(was) {
+      @progress(attempt)?.phase == if was.phase is :done(_) { was.phase } else { :searching }
     }
   }
 
   @phases = Map()
 }
 
-fn Coordinator.enter(edit self, job: Str, plan: Plan, take phase: Phase) {
-  proved require if phase.may_send_invoice() { @may_send_invoice(job) }
+fn Coordinator.begin(edit self, attempt: Attempt, take plan: Plan) -> List<Message> {
+  @phases[attempt] = Phase.first(plan)
+  @open[attempt] = plan
+  @unanswered(attempt)
+}
+
+fn Coordinator.enter(edit self, attempt: Attempt, plan: Plan, take phase: Phase) {
+  proved require if phase.may_send_invoice() { @may_send_invoice(attempt) }
 
   if phase is :done(marker) {
-    @closed[job] = ClosedJob { plan, marker }
-    @open.swap_remove(job)
-    @phases.swap_remove(job)
+    @closed[attempt] = ClosedAttempt { plan, marker }
+    @open.swap_remove(attempt)
+    @phases.swap_remove(attempt)
   } else {
-    @phases[job] = phase
+    @phases[attempt] = phase
   }
 }
 
-fn Coordinator.unanswered(self, job: Str) -> List<Message> {
-  claim @calls_for(job, result) and @leaves_nobody_out(job, result)
+fn Coordinator.unanswered(self, attempt: Attempt) -> List<Message> {
+  claim @calls_for(attempt, result) and @leaves_nobody_out(attempt, result)
 
-  Progress { plan, phase } = @progress(job) else return []
+  Progress { plan, phase } = @progress(attempt) else return []
   System.all.filter_map(system => Message {
-    job,
+    attempt,
     system,
     body: :request(try phase.request_for(plan, system)),
   })
 }
 
-// Each of these messages is a request that the job's phase calls for.
-pub spec fn Coordinator.calls_for(self, job: Str, requests: [Message]) -> Bool {
+// Each of these messages is a request that the attempt's phase calls for.
+pub spec fn Coordinator.calls_for(self, attempt: Attempt, requests: [Message]) -> Bool {
   every message in requests {
-    message.job == job
-      and @progress(job) is some(now)
+    message.attempt == attempt
+      and @progress(attempt) is some(now)
       and message.body is :request(request)
       and now.phase.request_for(now.plan, message.system) == request
-      and (request is not :commit_now or @may_send_invoice(job))
+      and (request is not :commit_now or @may_send_invoice(attempt))
   }
 }
 
-// Each system that the job's phase has a request for gets one of these messages.
-pub spec fn Coordinator.leaves_nobody_out(self, job: Str, requests: [Message]) -> Bool {
-  Progress { plan, phase } = @progress(job) else return true
+// Each system that the attempt's phase has a request for gets one of these messages.
+pub spec fn Coordinator.leaves_nobody_out(self, attempt: Attempt, requests: [Message]) -> Bool {
+  Progress { plan, phase } = @progress(attempt) else return true
   every system: System {
     phase.request_for(plan, system) is none or any message in requests { message.system == system }
   }
 }
 
-pub spec fn Coordinator.may_send_invoice(self, job: Str) -> Bool {
-  @progress(job) is some(now) and now.phase.may_send_invoice()
+pub spec fn Coordinator.may_send_invoice(self, attempt: Attempt) -> Bool {
+  @progress(attempt) is some(now) and now.phase.may_send_invoice()
 }

@@ -1,8 +1,10 @@
 import ./messages { Request }
 import ./plans { SystemSet }
 
+const ring = Attempt.first("ring")
+
 fn ask(system: System, request: Request) -> Message {
-  Message { job: "ring", system, body: :request(request) }
+  Message { attempt: ring, system, body: :request(request) }
 }
 
 fn preparing_ring() -> Coordinator {
@@ -14,47 +16,47 @@ fn preparing_ring() -> Coordinator {
 
 fn committing_ring() -> Coordinator {
   var coordinator = preparing_ring()
-  expect coordinator.receive("ring", :gold, :promised).is_empty()
-  expect coordinator.receive("ring", :workshop, :promised) == [ask(:invoicing, :commit_now)]
+  expect coordinator.receive(ring, :gold, :promised).is_empty()
+  expect coordinator.receive(ring, :workshop, :promised) == [ask(:invoicing, :commit_now)]
   coordinator
 }
 
 test "a commit marker commits the preparers, and then the job is closed" {
   var coordinator = committing_ring()
-  expect coordinator.receive("ring", :invoicing, :marker(:commit))
+  expect coordinator.receive(ring, :invoicing, :marker(:commit))
     == [ask(:gold, :finish(:commit)), ask(:workshop, :finish(:commit))]
-  expect coordinator.receive("ring", :gold, :finished).is_empty()
-  expect coordinator.open_jobs() == ["ring"]
-  expect coordinator.receive("ring", :workshop, :finished).is_empty()
+  expect coordinator.receive(ring, :gold, :finished).is_empty()
+  expect coordinator.open_attempts() == [ring]
+  expect coordinator.receive(ring, :workshop, :finished).is_empty()
 
   coordinator.crash()
-  expect coordinator.open_jobs().is_empty()
-  expect coordinator.progress("ring")?.phase == :done(:commit)
+  expect coordinator.open_attempts().is_empty()
+  expect coordinator.progress(ring)?.phase == :done(:commit)
 }
 
 test "one promise that arrives twice isn't two promises" {
   var coordinator = preparing_ring()
   for _ in 0..2 {
-    expect coordinator.receive("ring", :gold, :promised).is_empty()
+    expect coordinator.receive(ring, :gold, :promised).is_empty()
   }
 
-  expect coordinator.time_out("ring", 100ms) == [ask(:workshop, :prepare)]
+  expect coordinator.time_out(ring, 100ms) == [ask(:workshop, :prepare)]
 }
 
 test "a promise that's repeated after the invoice was sent doesn't make it give up" {
   var coordinator = committing_ring()
-  expect coordinator.receive("ring", :gold, :promised).is_empty()
-  expect coordinator.time_out("ring", 100ms) == [ask(:invoicing, :commit_now)]
+  expect coordinator.receive(ring, :gold, :promised).is_empty()
+  expect coordinator.time_out(ring, 100ms) == [ask(:invoicing, :commit_now)]
 }
 
 test "after a crash it searches, then blocks, and only then aborts" {
   var coordinator = committing_ring()
   coordinator.crash()
-  expect coordinator.time_out("ring", 0s) == [ask(:invoicing, :search)]
-  expect coordinator.receive("ring", :invoicing, :no_marker)
+  expect coordinator.time_out(ring, 0s) == [ask(:invoicing, :search)]
+  expect coordinator.receive(ring, :invoicing, :no_marker)
     == [ask(:invoicing, :block(:coordinator_crashed))]
-  expect coordinator.receive("ring", :invoicing, :no_marker).is_empty()
-  expect coordinator.receive("ring", :invoicing, :marker(:abort(:coordinator_crashed)))
+  expect coordinator.receive(ring, :invoicing, :no_marker).is_empty()
+  expect coordinator.receive(ring, :invoicing, :marker(:abort(:coordinator_crashed)))
     == [ask(:gold, :finish(:abort)), ask(:workshop, :finish(:abort))]
 }
 
@@ -64,32 +66,31 @@ test "verdicts from before a crash don't lead to an invoice, or cut the search s
   _ = coordinator.submit("ring", preparers + [:invoicing])
   coordinator.crash()
   for system in preparers {
-    expect coordinator.receive("ring", system, each(:promised, :declined)).is_empty()
+    expect coordinator.receive(ring, system, each(:promised, :declined)).is_empty()
   }
 
-  expect coordinator.time_out("ring", each(0s, 1h)) == [ask(:invoicing, :search)]
+  expect coordinator.time_out(ring, each(0s, 1h)) == [ask(:invoicing, :search)]
 }
 
 test "a job that a preparer declines is blocked too" {
   var coordinator = preparing_ring()
-  expect coordinator.receive("ring", :gold, :declined)
-    == [ask(:invoicing, :block(:declined(:gold)))]
-  expect coordinator.receive("ring", :workshop, :declined).is_empty()
-  expect coordinator.time_out("ring", 1s) == [ask(:invoicing, :block(:declined(:gold)))]
+  expect coordinator.receive(ring, :gold, :declined) == [ask(:invoicing, :block(:declined(:gold)))]
+  expect coordinator.receive(ring, :workshop, :declined).is_empty()
+  expect coordinator.time_out(ring, 1s) == [ask(:invoicing, :block(:declined(:gold)))]
 }
 
 test "a silent keeper is asked again for a second, and then asked to block" {
   var coordinator = committing_ring()
-  expect coordinator.time_out("ring", 999ms) == [ask(:invoicing, :commit_now)]
-  expect coordinator.time_out("ring", 1s)
+  expect coordinator.time_out(ring, 999ms) == [ask(:invoicing, :commit_now)]
+  expect coordinator.time_out(ring, 1s)
     == [ask(:invoicing, :block(:timed_out(SystemSet.of([:invoicing]))))]
 }
 
 test "a timeout names just the preparers that were silent, whatever they say later" {
   var coordinator = preparing_ring()
-  _ = coordinator.receive("ring", :gold, :promised)
+  _ = coordinator.receive(ring, :gold, :promised)
   block = ask(:invoicing, :block(:timed_out(SystemSet.of([:workshop]))))
-  expect coordinator.time_out("ring", 1s) == [block]
-  expect coordinator.receive("ring", :workshop, each(:promised, :declined)).is_empty()
-  expect coordinator.time_out("ring", 2s) == [block]
+  expect coordinator.time_out(ring, 1s) == [block]
+  expect coordinator.receive(ring, :workshop, each(:promised, :declined)).is_empty()
+  expect coordinator.time_out(ring, 2s) == [block]
 }

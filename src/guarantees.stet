@@ -2,75 +2,88 @@
 // have saved, and not of how the protocol got there.
 part of cluster
 
-pub proof fn no_job_is_split(cluster: Cluster, job: JobName, first: System, second: System) {
-  // No job is committed in one system and aborted or declined in another.
-  claim if cluster.record(job, first).work is :committed {
-    cluster.record(job, second).work is not :aborted | :declined
+pub proof fn no_attempt_is_split(
+  cluster: Cluster,
+  attempt: Attempt,
+  first: System,
+  second: System,
+) {
+  // No attempt is committed in one system and aborted or declined in another.
+  claim if cluster.record(attempt, first).work is :committed {
+    cluster.record(attempt, second).work is not :aborted | :declined
   }
 }
 
-pub proof fn commit_needs_its_marker(cluster: Cluster, job: JobName, system: System) {
-  require cluster.record(job, system).work is :committed
+pub proof fn commit_needs_its_marker(cluster: Cluster, attempt: Attempt, system: System) {
+  require cluster.record(attempt, system).work is :committed
 
-  // Nothing is committed, not even the invoice, unless the job's commit marker exists.
-  claim cluster.marker(job) == :commit
+  // Nothing is committed, not even the invoice, unless the attempt's commit marker exists.
+  claim cluster.marker(attempt) == :commit
 }
 
-pub proof fn commit_marker_binds_everyone(cluster: Cluster, job: JobName, system: System) {
-  require cluster.marker(job) == :commit, cluster.involves(job, system)
+pub proof fn commit_marker_binds_everyone(cluster: Cluster, attempt: Attempt, system: System) {
+  require cluster.marker(attempt) == :commit, cluster.involves(attempt, system)
 
   // Given a commit marker, the holdout has committed, and the others have too or have promised to.
-  spec work = cluster.record(job, system).work
+  spec work = cluster.record(attempt, system).work
   claim work is :committed or (work is :prepared and system.can_prepare)
 }
 
-pub proof fn invoice_goes_with_its_marker(cluster: Cluster, job: JobName, holdout: System) {
+pub proof fn invoice_goes_with_its_marker(cluster: Cluster, attempt: Attempt, holdout: System) {
   require holdout is :invoicing | :hallmarks
 
   // An old system never prepares. It has committed exactly when it holds the commit marker itself.
-  spec record = cluster.record(job, holdout)
+  spec record = cluster.record(attempt, holdout)
   claim record.work is not :prepared
   claim (record.work is :committed) == (record.marker == :commit)
 
   // If it's part of a job, then its own marker is the one that everybody follows.
-  claim if cluster.involves(job, holdout) { record.marker == cluster.marker(job) }
+  claim if cluster.involves(attempt, holdout) { record.marker == cluster.marker(attempt) }
 }
 
-pub proof fn marker_is_unique(cluster: Cluster, job: JobName, holder: System, other: System) {
-  require cluster.record(job, holder).marker is not none
+pub proof fn marker_is_unique(cluster: Cluster, attempt: Attempt, holder: System, other: System) {
+  require cluster.record(attempt, holder).marker is not none
 
-  // Any marker, in any system, is the job's only one.
-  claim cluster.marker(job) == cluster.record(job, holder).marker
-  claim other == holder or cluster.record(job, other).marker is none
+  // Any marker, in any system, is the attempt's only one.
+  claim cluster.marker(attempt) == cluster.record(attempt, holder).marker
+  claim other == holder or cluster.record(attempt, other).marker is none
 }
 
-pub proof fn abort_needs_a_block(cluster: Cluster, job: JobName, system: System) {
-  require cluster.record(job, system).work is :aborted
+pub proof fn abort_needs_a_block(cluster: Cluster, attempt: Attempt, system: System) {
+  require cluster.record(attempt, system).work is :aborted
 
   // Nothing is aborted until an abort marker has taken the commit marker's place.
-  claim cluster.marker(job) is some(:abort(_))
+  claim cluster.marker(attempt) is some(:abort(_))
 }
 
-pub proof fn outcome_is_true(cluster: Cluster, job: JobName, system: System) {
+pub proof fn outcome_is_true(cluster: Cluster, attempt: Attempt, system: System) {
   // The coordinator reports only what the marker says, and what each of the job's systems has done.
-  spec work = cluster.record(job, system).work
-  claim if cluster.outcome(job) is some(outcome) { cluster.marker(job)?.outcome() == outcome }
-  claim if cluster.involves(job, system) and cluster.outcome(job) == :commit { work is :committed }
-  claim if cluster.involves(job, system) and cluster.outcome(job) == :abort { work is :aborted }
+  spec work = cluster.record(attempt, system).work
+  claim if cluster.outcome(attempt) is some(outcome) {
+    cluster.marker(attempt)?.outcome() == outcome
+  }
+
+  claim if cluster.involves(attempt, system) and cluster.outcome(attempt) == :commit {
+    work is :committed
+  }
+
+  claim if cluster.involves(attempt, system) and cluster.outcome(attempt) == :abort {
+    work is :aborted
+  }
 }
 
-pub proof fn outsiders_are_left_alone(cluster: Cluster, job: JobName, system: System) {
+pub proof fn outsiders_are_left_alone(cluster: Cluster, attempt: Attempt, system: System) {
   // A system that isn't part of a job saves no work and no marker for it.
-  claim cluster.involves(job, system) or cluster.record(job, system) == Record {}
+  claim cluster.involves(attempt, system) or cluster.record(attempt, system) == Record {}
 }
 
-// Nothing has been saved, sent or decided that leads to this job's abort.
-pub spec fn Cluster.is_on_course(self, job: Str) -> Bool {
-  @coordinator.progress(job) is some(now)
+// Nothing has been saved, sent or decided that leads to this attempt's abort.
+pub spec fn Cluster.is_on_course(self, attempt: Attempt) -> Bool {
+  @coordinator.progress(attempt) is some(now)
     and now.phase is :preparing(_) | :committing | :finishing(:commit, _) | :done(:commit)
-    and (every system: System { @record(job, system).work is not :declined | :aborted })
+    and (every system: System { @record(attempt, system).work is not :declined | :aborted })
     and every message in @sent {
-      message.job != job or message.body is not :request(:block(_)) | :reply(:declined)
+      message.attempt != attempt or message.body is not :request(:block(_)) | :reply(:declined)
     }
 }
 

@@ -1,4 +1,4 @@
-// Why no job can get stuck: an open job always has a request to send, and each answer brings it
+// Why no job can get stuck: an open attempt always has a request to send, and each answer brings it
 // closer to its end.
 part of cluster
 
@@ -6,18 +6,23 @@ part of cluster
 const most_answers_needed = 5
 
 // This is a theorem, written as a function because a claim can't take a cluster's steps. Whatever
-// has happened so far, an accepted job is closed once five of its requests have been answered.
-pub fn can_finish(take cluster: Cluster, job: Str, waited: Duration, is_willing: Bool) -> Bool {
-  require cluster.plan(job) is not none
+// has happened so far, an attempt is closed once five of its requests have been answered.
+pub fn can_finish(
+  take cluster: Cluster,
+  attempt: Attempt,
+  waited: Duration,
+  is_willing: Bool,
+) -> Bool {
+  require cluster.plan(attempt) is not none
 
   claim result
   claim never panics
 
   for answered in 0..most_answers_needed {
-    invariant cluster.plan(job) is not none
-    invariant cluster.answers_needed(job) <= most_answers_needed - answered
+    invariant cluster.plan(attempt) is not none
+    invariant cluster.answers_needed(attempt) <= most_answers_needed - answered
 
-    requests = cluster.time_out(job, waited)
+    requests = cluster.time_out(attempt, waited)
     request = requests.first() else break
     replies = cluster.deliver(request, is_willing)
 
@@ -26,12 +31,12 @@ pub fn can_finish(take cluster: Cluster, job: Str, waited: Duration, is_willing:
     _ = cluster.deliver(replies[0], is_willing)
   }
 
-  cluster.outcome(job) is not none
+  cluster.outcome(attempt) is not none
 }
 
-// The most answers that the job can still need, unless the coordinator crashes.
-pub spec fn Cluster.answers_needed(self, job: Str) -> Int {
-  Progress { plan, phase } = @coordinator.progress(job) else return 0
+// The most answers that the attempt can still need, unless the coordinator crashes.
+pub spec fn Cluster.answers_needed(self, attempt: Attempt) -> Int {
+  Progress { plan, phase } = @coordinator.progress(attempt) else return 0
   answers_from(phase, plan)
 }
 
@@ -52,7 +57,7 @@ spec fn preparer_count(systems: [System]) -> Int {
 
 // This message answers a request that the coordinator is still making.
 spec fn Cluster.awaits(self, message: Message) -> Bool {
-  @coordinator.progress(message.job) is some(now)
+  @coordinator.progress(message.attempt) is some(now)
     and now.phase.request_for(now.plan, message.system) is some(request)
     and message.body is :reply(reply)
     and is_answer(reply, request)

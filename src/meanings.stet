@@ -2,11 +2,11 @@
 // and not taken from Status, so that a slip in that table can't change their meaning too.
 part of report
 
-spec fn is_true_status(label: Str, cluster: Cluster, job: Str) -> Bool {
-  marker = cluster.marker(job)
+spec fn is_true_status(label: Str, cluster: Cluster, attempt: Attempt) -> Bool {
+  marker = cluster.marker(attempt)
   every system: System {
-    record = cluster.record(job, system)
-    is_outsider = not cluster.involves(job, system)
+    record = cluster.record(attempt, system)
+    is_outsider = not cluster.involves(attempt, system)
     match label {
       "committed" => marker == :commit and (is_outsider or record.work is :committed)
       "aborted" => marker is some(:abort(_)) and (is_outsider or record.work is :aborted)
@@ -19,17 +19,17 @@ spec fn is_true_status(label: Str, cluster: Cluster, job: Str) -> Bool {
   }
 }
 
-spec fn is_true_marker(cell: Str, cluster: Cluster, job: Str) -> Bool {
-  (cluster.marker(job) is not none or cell == "none") and every system: System {
-    if cluster.record(job, system).marker is some(marker) {
+spec fn is_true_marker(cell: Str, cluster: Cluster, attempt: Attempt) -> Bool {
+  (cluster.marker(attempt) is not none or cell == "none") and every system: System {
+    if cluster.record(attempt, system).marker is some(marker) {
       cell == "{marker.outcome().name} in {system.name}"
     }
   }
 }
 
-spec fn is_true_work(cell: Str, cluster: Cluster, job: Str, system: System) -> Bool {
-  record = cluster.record(job, system)
-  if cluster.involves(job, system) {
+spec fn is_true_work(cell: Str, cluster: Cluster, attempt: Attempt, system: System) -> Bool {
+  record = cluster.record(attempt, system)
+  if cluster.involves(attempt, system) {
     cell == record.work.name
   } else {
     cell == "-" and record == Record {}
@@ -38,11 +38,12 @@ spec fn is_true_work(cell: Str, cluster: Cluster, job: Str, system: System) -> B
 
 spec fn is_true_row(row: [Text], cluster: Cluster, job: Str) -> Bool {
   [name, label, marker, gold, workshop, invoicing, hallmarks] = row else return false
+  attempt = Attempt.first(job)
   name == job
-    and is_true_status(label, cluster, job)
-    and is_true_marker(marker, cluster, job)
-    and is_true_work(gold, cluster, job, :gold)
-    and is_true_work(workshop, cluster, job, :workshop)
-    and is_true_work(invoicing, cluster, job, :invoicing)
-    and is_true_work(hallmarks, cluster, job, :hallmarks)
+    and is_true_status(label, cluster, attempt)
+    and is_true_marker(marker, cluster, attempt)
+    and is_true_work(gold, cluster, attempt, :gold)
+    and is_true_work(workshop, cluster, attempt, :workshop)
+    and is_true_work(invoicing, cluster, attempt, :invoicing)
+    and is_true_work(hallmarks, cluster, attempt, :hallmarks)
 }

@@ -3,6 +3,13 @@ import ./plans { System, SystemSet }
 
 pub type JobName = Text
 
+pub type AttemptNumber = Int where 1 <= it <= 100
+
+// The key of all that's saved or sent, so that one attempt can't be taken for another.
+pub data Attempt { job: JobName, number: AttemptNumber }
+
+pub fn Attempt.first(job: Str) -> Attempt { Attempt { job, number: 1 } }
+
 pub type Outcome = commit | abort
 
 pub type Reason = declined(System) | timed_out(SystemSet) | coordinator_crashed
@@ -25,4 +32,4 @@ pub type Reply = promised | declined | finished | marker(Marker) | no_marker
 pub type Body = request(Request) | reply(Reply)
 
 // A request goes from the coordinator to `system`, and a reply goes the other way.
-pub data Message { job: JobName, system: System, body: Body }
+pub data Message { attempt: Attempt, system: System, body: Body }

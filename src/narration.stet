@@ -1,12 +1,12 @@
 // The lines that `--trace` prints.
-import ./messages { Body, Message }
+import ./messages { Attempt, Body, Message }
 import ./network { Fault, Link }
 import ./report { describe_refusal }
 import ./simulation { Observation }
 
 pub fn line(at: Duration, observation: Observation) -> Text {
   description: Text = match observation {
-    :submitted(job) => "{job} is submitted"
+    :submitted(attempt) => "{describe_attempt(attempt)} is submitted"
     :refused(job, refusal) => describe_refusal(job, refusal)
     :crashed(node) => "{node.label()} crashes"
     :restarted(node) => "{node.label()} restarts"
@@ -18,13 +18,17 @@ pub fn line(at: Duration, observation: Observation) -> Text {
   "{"{at}".pad_start(7)}  {description}"
 }
 
+fn describe_attempt(attempt: Attempt) -> Text {
+  if attempt.number == 1 { attempt.job } else { "{attempt.job} (attempt {attempt.number})" }
+}
+
 fn describe_message(message: Message) -> Text {
   route = match Link.of(message) {
     :to(system) => "coordinator -> {system.name}"
     :from(system) => "coordinator <- {system.name}"
   }
 
-  "{route.pad_end(24)}  {message.job}: {describe_body(message.body)}"
+  "{route.pad_end(24)}  {describe_attempt(message.attempt)}: {describe_body(message.body)}"
 }
 
 table describe_body(body: Body) -> Str {

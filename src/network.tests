@@ -1,5 +1,7 @@
-const to_gold = Message { job: "ring", system: :gold, body: :request(:prepare) }
-const from_gold = Message { job: "ring", system: :gold, body: :reply(:promised) }
+import ./messages { Attempt }
+
+const to_gold = Message { attempt: Attempt.first("ring"), system: :gold, body: :request(:prepare) }
+const from_gold = Message { attempt: Attempt.first("ring"), system: :gold, body: :reply(:promised) }
 
 test "planned faults strike one message each, in order, and in one direction" {
   var network = Network(1)

@@ -1,29 +1,36 @@
 // The rules that each of the office's systems follows, as a job's preparer or as its keeper.
-import ./messages { JobName, Marker, Outcome, Reply, Request }
+import ./messages { Attempt, Marker, Outcome, Reply, Request }
 import ./plans { System }
 
 // What has become of a system's share of a job. In the invoicing package, that's the invoice.
 pub type Work = untouched | prepared | declined | committed | aborted
 
-// All that a system has saved about a job. It's written in one local transaction.
+// All that a system has saved about an attempt. It's written in one local transaction.
 pub data Record { work: Work = :untouched, marker: Marker? = none }
 
 // A system saves before it replies, and keeps nothing in memory, so a crash loses only messages.
-pub type Participant { pub readonly system: System, records: Map<JobName, Record> }
+pub type Participant { pub readonly system: System, records: Map<Attempt, Record> }
 
 pub fn Participant.new(system: System) -> Participant { Participant { system, records: Map() } }
 
-pub fn Participant.record(self, job: Str) -> Record { @records.get(job) else Record {} }
+pub fn Participant.record(self, attempt: Attempt) -> Record { @records.get(attempt) else Record {} }
 
 // `is_willing` is the system's own verdict on the job, such as whether there's enough gold. It may
 // differ each time that a request is repeated, and only the first verdict counts.
-pub fn Participant.receive(edit self, job: Str, request: Request, is_willing: Bool) -> Reply {
-  claim @record(job) == (old self).record(job).after(@system, request, is_willing)
-  claim result == @record(job).reply_to(request)
-  claim every other: JobName { other == job or @record(other) == (old self).record(other) }
+pub fn Participant.receive(
+  edit self,
+  attempt: Attempt,
+  request: Request,
+  is_willing: Bool,
+) -> Reply {
+  claim @record(attempt) == (old self).record(attempt).after(@system, request, is_willing)
+  claim result == @record(attempt).reply_to(request)
+  claim every other: Attempt {
+    other == attempt or @record(other) == (old self).record(other)
+  }
 
-  record = @record(job).after(@system, request, is_willing)
-  @records[job] = record
+  record = @record(attempt).after(@system, request, is_willing)
+  @records[attempt] = record
   record.reply_to(request)
 }
 

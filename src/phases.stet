@@ -1,4 +1,5 @@
-// The coordinator's rules for one job: what it asks in each phase, and what each reply leads to.
+// The coordinator's rules for one attempt: what it asks in each phase, and what each reply leads
+// to.
 import ./messages { Marker, Reason, Reply, Request }
 import ./plans { Plan, System, SystemSet }
 
@@ -13,7 +14,8 @@ pub type Phase =
 
 pub fn Phase.first(plan: Plan) -> Phase { await_promises(plan.preparers) }
 
-// What the coordinator asks of `system`, over and over, for as long as the job is in this phase.
+// What the coordinator asks of `system`, over and over, for as long as the attempt is in this
+// phase.
 pub fn Phase.request_for(self, plan: Plan, system: System) -> Request? {
   match self {
     :preparing(waiting) if waiting.has(system) => :prepare

@@ -1,7 +1,7 @@
 // A slow, plain simulator, written from README.md and NOTES.md. It drives the real Cluster, but has
 // its own clock, network and timers. It has no noise, and never judges that a job is hopeless.
 import ./cluster { Cluster }
-import ./messages { JobName, Message }
+import ./messages { Attempt, JobName, Message }
 import ./network { Fault, Link }
 import ./plans { System }
 import ./scripts { Action, Line, Node }
@@ -9,7 +9,7 @@ import ./simulation { Observation }
 
 pub type Trace = List<(Duration, Observation)>
 
-type Pending = arrival(Message) | round(JobName, since: Duration, number: Int)
+type Pending = arrival(Message) | round(Attempt, since: Duration, number: Int)
 
 type Office {
   round_limit: Int,
@@ -43,7 +43,7 @@ fn Office.step(edit self) {
   @now = at
   match next {
     :arrival(message) => @arrive(message)
-    :round(job, since, number) => @ask_again(job, since, number)
+    :round(attempt, since, number) => @ask_again(attempt, since, number)
   }
 }
 
@@ -59,7 +59,7 @@ fn Office.perform(edit self, action: Action) {
       @down.retain(other => other != node)
       @note(:restarted(node))
       if node is :coordinator {
-        for job in @cluster.coordinator.open_jobs() { @ask_again(job, @now, 0) }
+        for attempt in @cluster.coordinator.open_attempts() { @ask_again(attempt, @now, 0) }
       }
     }
   }
@@ -82,18 +82,18 @@ fn Office.submit_new_jobs(edit self) {
       continue
     }
 
-    @note(:submitted(job))
+    @note(:submitted(Attempt.first(job)))
     for request in requests { @send(request) }
-    @pending.push((@now + 100ms, :round(job, @now, 1)))
+    @pending.push((@now + 100ms, :round(Attempt.first(job), @now, 1)))
   }
 }
 
-fn Office.ask_again(edit self, job: Str, since: Duration, round: Int) {
-  if @cluster.outcome(job) is not none or round > @round_limit { return }
+fn Office.ask_again(edit self, attempt: Attempt, since: Duration, round: Int) {
+  if @cluster.outcome(attempt) is not none or round > @round_limit { return }
   waited = @now - since
-  for request in @cluster.time_out(job, waited) { @send(request) }
+  for request in @cluster.time_out(attempt, waited) { @send(request) }
   wait = if waited < 1s { 100ms } else { (waited / 10).round_down(1ms) }
-  @pending.push((@now + wait, :round(job, since, round + 1)))
+  @pending.push((@now + wait, :round(attempt, since, round + 1)))
 }
 
 fn Office.send(edit self, message: Message) {
@@ -118,7 +118,7 @@ fn Office.arrive(edit self, message: Message) {
   }
 
   @note(:delivered(message))
-  is_willing = not @declines.has((message.job, message.system))
+  is_willing = not @declines.has((message.attempt.job, message.system))
   for answer in @cluster.deliver(message, is_willing) { @send(answer) }
 }
 

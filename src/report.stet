@@ -3,6 +3,7 @@ part meanings
 
 import unicode
 import ./cluster { Cluster }
+import ./messages { Attempt }
 import ./participant { Record }
 import ./plans { Refusal, System }
 import ./simulation { Ending }
@@ -19,16 +20,16 @@ table Status  | label: Str    | is_final: Bool {
 
 pub fn is_settled(ending: Ending) -> Bool {
   claim result == every job in ending.jobs {
-    ending.cluster.outcome(job) is not none
-      or (ending.refusals.has(job) and ending.cluster.plan(job) is none)
+    ending.cluster.outcome(Attempt.first(job)) is not none
+      or (ending.refusals.has(job) and ending.cluster.plan(Attempt.first(job)) is none)
   }
 
   // In a run that's called settled, no system is left holding a promise or waiting for its work.
   claim if result {
     every job in ending.jobs {
       every system: System {
-        if ending.cluster.involves(job, system) {
-          ending.cluster.record(job, system).work is :committed | :aborted
+        if ending.cluster.involves(Attempt.first(job), system) {
+          ending.cluster.record(Attempt.first(job), system).work is :committed | :aborted
         }
       }
     }
@@ -64,11 +65,12 @@ pub fn describe_refusal(job: Str, refusal: Refusal) -> Text {
 }
 
 fn status_of(ending: Ending, job: Str) -> Status {
-  if ending.cluster.plan(job) is none {
+  attempt = Attempt.first(job)
+  if ending.cluster.plan(attempt) is none {
     return if ending.refusals.has(job) { :refused } else { :not_started }
   }
 
-  match (ending.cluster.outcome(job), ending.cluster.marker(job)) {
+  match (ending.cluster.outcome(attempt), ending.cluster.marker(attempt)) {
     (some(:commit), _) => :committed
     (some(:abort), _) => :aborted
     (none, some(:commit)) => :committing
@@ -82,7 +84,8 @@ fn row_for(ending: Ending, job: Str) -> List<Text> {
   claim is_true_row(result, ending.cluster, job)
 
   cluster = ending.cluster
-  marker = if cluster.plan(job) is some(plan) and cluster.marker(job) is some(saved) {
+  attempt = Attempt.first(job)
+  marker = if cluster.plan(attempt) is some(plan) and cluster.marker(attempt) is some(saved) {
     "{saved.outcome().name} in {plan.keeper.name}"
   } else {
     "none"
@@ -91,7 +94,11 @@ fn row_for(ending: Ending, job: Str) -> List<Text> {
   var row: List<Text> = [job, status_of(ending, job).label, marker]
   for system in System.all {
     row.push(
-      if cluster.involves(job, system) { cluster.record(job, system).work.name } else { "-" }
+      if cluster.involves(attempt, system) {
+        cluster.record(attempt, system).work.name
+      } else {
+        "-"
+      }
     )
   }
 

@@ -1,9 +1,10 @@
-// Why the protocol is safe: what's true of each job, and of each message, between any two steps.
+// Why the protocol is safe: what's true of each attempt, and of each message, between any two
+// steps.
 part of cluster
 
-// What each system has saved about a job, in the order of System.all.
-spec fn records_of(participants: [Participant], job: Str) -> [Record] {
-  participants.map(participant => participant.record(job))
+// What each system has saved about an attempt, in the order of System.all.
+spec fn records_of(participants: [Participant], attempt: Attempt) -> [Record] {
+  participants.map(participant => participant.record(attempt))
 }
 
 spec fn record_at(records: [Record], system: System) -> Record {

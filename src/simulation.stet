@@ -3,7 +3,7 @@
 import ./agenda { Agenda }
 import ./cluster { Cluster }
 import ./coordinator { patience }
-import ./messages { JobName, Message }
+import ./messages { Attempt, JobName, Message }
 import ./network { Fault, Network, travel_times }
 import ./plans { Refusal, System, has_two_holdouts }
 import ./scripts { Action, Line, Node }
@@ -11,7 +11,7 @@ import ./scripts { Action, Line, Node }
 const shortest_retry_wait = 100ms
 
 pub type Observation =
-  | submitted(JobName)
+  | submitted(Attempt)
   | refused(JobName, Refusal)
   | crashed(Node)
   | restarted(Node)
@@ -25,7 +25,7 @@ pub data Ending { jobs: List<JobName>, refusals: Map<JobName, Refusal>, cluster:
 type Event = scripted(Action) | arrival(Message) | retry(Retry)
 
 // A timer of the coordinator's. It's void if the coordinator has crashed since it was set.
-type Retry { job: JobName, waited: Duration, incarnation: Int }
+type Retry { attempt: Attempt, waited: Duration, incarnation: Int }
 
 type Simulation {
   script: ProofOnly<List<Line>>,
@@ -83,14 +83,14 @@ spec fn is_from(event: Event, script: [Line]) -> Bool {
   if event is :scripted(:job(job, systems)) { has_job(script, job, systems) } else { true }
 }
 
-// Each accepted job involves just the systems that its line names, and they aren't both holdouts.
+// Each attempt involves just the systems that its job's line names, and they aren't both holdouts.
 spec fn has_scripted_plans(cluster: Cluster, script: [Line]) -> Bool {
-  every job: JobName {
-    cluster.plan(job) is none or any line in script {
+  every attempt: Attempt {
+    cluster.plan(attempt) is none or any line in script {
       line.action is :job(name, systems)
-        and name == job
+        and name == attempt.job
         and not has_two_holdouts(systems)
-        and every system: System { cluster.involves(job, system) == systems.has(system) }
+        and every system: System { cluster.involves(attempt, system) == systems.has(system) }
     }
   }
 }
@@ -125,7 +125,7 @@ fn Simulation.handle(edit self, event: Event) {
   match event {
     :scripted(action) => @perform(action)
     :arrival(message) => @deliver(message)
-    :retry(retry) => if retry.incarnation == @incarnation { @retry(retry.job, retry.waited) }
+    :retry(retry) => if retry.incarnation == @incarnation { @retry(retry.attempt, retry.waited) }
   }
 }
 
@@ -153,10 +153,14 @@ fn Simulation.submit_inbox(edit self) {
       continue
     }
 
-    @observations.push_back(:submitted(job))
-    @send(requests)
-    @set_timer(job, 0s)
+    @launch(Attempt.first(job), requests)
   }
+}
+
+fn Simulation.launch(edit self, attempt: Attempt, requests: [Message]) {
+  @observations.push_back(:submitted(attempt))
+  @send(requests)
+  @set_timer(attempt, 0s)
 }
 
 fn Simulation.crash(edit self, node: Node) {
@@ -174,7 +178,7 @@ fn Simulation.restart(edit self, node: Node) {
   @down.swap_remove(node)
   @observations.push_back(:restarted(node))
   if node is :coordinator {
-    for job in @cluster.coordinator.open_jobs() { @retry(job, 0s) }
+    for attempt in @cluster.coordinator.open_attempts() { @retry(attempt, 0s) }
     @submit_inbox()
   }
 }
@@ -192,7 +196,7 @@ fn Simulation.deliver(edit self, message: Message) {
     @observations.push_back(:missed(message))
   } else {
     @observations.push_back(:delivered(message))
-    answers = @cluster.deliver(message, not @unwilling.has((message.job, message.system)))
+    answers = @cluster.deliver(message, not @unwilling.has((message.attempt.job, message.system)))
     @send(answers)
   }
 }
@@ -201,36 +205,36 @@ fn Simulation.is_receiver_down(self, message: Message) -> Bool {
   @down.has(if message.body is :request(_) { :system(message.system) } else { :coordinator })
 }
 
-fn Simulation.retry(edit self, job: Str, waited: Duration) {
-  // The job's timer is never dropped while the coordinator has a request for a running system.
-  claim if not @has_timer(job) and @cluster.coordinator.progress(job) is some(now) {
+fn Simulation.retry(edit self, attempt: Attempt, waited: Duration) {
+  // The attempt's timer is never dropped while the coordinator has a request for a running system.
+  claim if not @has_timer(attempt) and @cluster.coordinator.progress(attempt) is some(now) {
     every system: System {
       now.phase.request_for(now.plan, system) is none or @down.has(:system(system))
     }
   }
 
-  if @cluster.outcome(job) is not none { return }
-  requests = @cluster.time_out(job, waited)
+  if @cluster.outcome(attempt) is not none { return }
+  requests = @cluster.time_out(attempt, waited)
   @send(requests)
 
   // A real coordinator would go on asking a system that never comes back, but a run has to end.
   is_hopeless =
     @news_due == 0 and waited >= patience and requests.all(request => @is_receiver_down(request))
-  if not is_hopeless { @set_timer(job, waited) }
+  if not is_hopeless { @set_timer(attempt, waited) }
 }
 
-fn Simulation.set_timer(edit self, job: Str, waited: Duration) {
+fn Simulation.set_timer(edit self, attempt: Attempt, waited: Duration) {
   wait = retry_wait(waited)
-  @schedule(wait, :retry(Retry { job, waited: waited + wait, incarnation: @incarnation }))
+  @schedule(wait, :retry(Retry { attempt, waited: waited + wait, incarnation: @incarnation }))
 }
 
-spec fn Simulation.has_timer(self, job: Str) -> Bool {
+spec fn Simulation.has_timer(self, attempt: Attempt) -> Bool {
   any event in @agenda.events() {
-    event is :retry(retry) and retry.job == job and retry.incarnation == @incarnation
+    event is :retry(retry) and retry.attempt == attempt and retry.incarnation == @incarnation
   }
 }
 
-// The waits grow with the job's age, so that a long outage costs few messages.
+// The waits grow with the attempt's age, so that a long outage costs few messages.
 fn retry_wait(waited: Duration) -> Duration {
   claim if waited <= 1s { result == 100ms } else { waited / 10 - 1ms < result <= waited / 10 }
 

@@ -6,6 +6,8 @@ import ./plain_simulation { Trace }
 import ./plans { SystemSet }
 import ./scripts
 
+const ring = Attempt.first("ring")
+
 // Runs the spec's job. With no faults, it's prepared at 10ms, invoiced at 30ms and committed at
 // 50ms, and the coordinator hears of each 10ms later.
 fn run_ring(faults: Str) -> Cluster {
@@ -13,13 +15,13 @@ fn run_ring(faults: Str) -> Cluster {
 }
 
 fn ring_work(cluster: Cluster) -> List<Work> {
-  [System.gold, :workshop, :invoicing].map(system => cluster.record("ring", system).work)
+  [System.gold, :workshop, :invoicing].map(system => cluster.record(ring, system).work)
 }
 
 fn expect_outcome(faults: Str, outcome: Outcome) {
   cluster = run_ring(faults)
-  expect cluster.outcome("ring") == outcome
-  expect cluster.record("ring", :invoicing).marker?.outcome() == outcome
+  expect cluster.outcome(ring) == outcome
+  expect cluster.record(ring, :invoicing).marker?.outcome() == outcome
   expect ring_work(cluster)
     == List.filled(3, if outcome is :commit { Work.committed } else { :aborted })
 }
@@ -50,7 +52,7 @@ test "beyond the clock's end, an invoice beats a block that was due before it" {
     {start}5ms delay to invoicing 10000y
     {start}30ms crash coordinator
     """
-  expect run(scripts.parse(script), 1, (_, _) => {}).cluster.marker("ring")?.outcome() == outcome
+  expect run(scripts.parse(script), 1, (_, _) => {}).cluster.marker(ring)?.outcome() == outcome
 }
 
 test "a second crash during recovery changes nothing" {
@@ -81,7 +83,7 @@ test "a job waits for the coordinator to be up" {
 
 test "while the holdout stays down, the others keep their promises and nobody guesses" {
   cluster = run_ring("0s lose from invoicing\n35ms crash invoicing\n1s restart coordinator")
-  expect cluster.outcome("ring") is none
+  expect cluster.outcome(ring) is none
   expect ring_work(cluster) == [:prepared, :prepared, :committed]
 }
 
@@ -172,14 +174,14 @@ fn drawn_script(jobs: [DrawnJob], outages: [DrawnOutage], noise: Percent) -> Lis
 fn check_drawn(jobs: [DrawnJob], outages: [DrawnOutage], noise: Percent, seed: Int) {
   ending = run(drawn_script(jobs, outages, noise), seed, (_, _) => {})
   for index, job in jobs {
-    name = "{index}"
+    attempt = Attempt.first("{index}")
     is_refused =
       job.systems.is_empty() or (job.systems.has(:invoicing) and job.systems.has(:hallmarks))
     is_declined = job.declined_by is some(system) and job.systems.has(system)
     has_commit_marker =
-      System.all.any(system => ending.cluster.record(name, system).marker == :commit)
+      System.all.any(system => ending.cluster.record(attempt, system).marker == :commit)
 
-    expect ending.refusals.has(name) == is_refused
+    expect ending.refusals.has(attempt.job) == is_refused
     if is_refused or is_declined {
       expect not has_commit_marker
     } else if outages.is_empty() and noise == 0 {
@@ -195,7 +197,7 @@ fn check_drawn(jobs: [DrawnJob], outages: [DrawnOutage], noise: Percent, seed: I
         :aborted
       }
 
-      expect ending.cluster.record(name, system).work == expected
+      expect ending.cluster.record(attempt, system).work == expected
     }
   }
 }
@@ -223,18 +225,19 @@ fn check_nothing_left_to_do(script: [Line], seed: Int) {
     :job(job, systems) = line.action else continue
     if ending.refusals.has(job) { continue }
 
-    plan = cluster.plan(job) else panic("the job was never started")
-    if systems.all(system => running.has(system)) { expect cluster.outcome(job) is not none }
+    attempt = Attempt.first(job)
+    plan = cluster.plan(attempt) else panic("the job was never started")
+    if systems.all(system => running.has(system)) { expect cluster.outcome(attempt) is not none }
 
     // Only a keeper that's down may keep a running system waiting.
     for system in systems {
       if running.has(system) and running.has(plan.keeper) {
-        expect cluster.record(job, system).work is :committed | :aborted
+        expect cluster.record(attempt, system).work is :committed | :aborted
       }
     }
 
     // However much longer it waited, the coordinator would ask nothing of a running system.
-    expect cluster.time_out(job, 1h).filter(request => running.has(request.system)) == []
+    expect cluster.time_out(attempt, 1h).filter(request => running.has(request.system)) == []
   }
 }
 
