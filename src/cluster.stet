@@ -4,7 +4,7 @@
 part guarantees, liveness, safety
 
 import ./coordinator { Coordinator, Progress }
-import ./messages { Body, Attempt, Marker, Message, Outcome, Reply, Request }
+import ./messages { Attempt, AttemptNumber, Body, Marker, Message, Outcome, Reply, Request }
 import ./participant { Participant, Record, finished_work }
 import ./phases { Phase }
 import ./plans { Plan, System, has_two_holdouts }
@@ -40,9 +40,9 @@ pub type Cluster {
     }
   }
 
-pub fn Cluster.new() -> Cluster {
+pub fn Cluster.new(max_attempts: AttemptNumber = 1) -> Cluster {
   Cluster {
-    coordinator: Coordinator(),
+    coordinator: Coordinator(max_attempts),
     participants: System.all.map(system => Participant(system)),
     sent: Set(),
   }

@@ -1,6 +1,6 @@
 // The coordinator's disk and memory. It saves no decision: an outcome is saved only for the record,
 // after every system has carried it out.
-import ./messages { Attempt, Marker, Message, Reply }
+import ./messages { Attempt, AttemptNumber, Marker, Message, Reply }
 import ./phases { Phase }
 import ./plans { Plan, System, has_two_holdouts }
 
@@ -12,6 +12,7 @@ pub data Progress { plan: Plan, phase: Phase }
 type ClosedAttempt { plan: Plan, marker: Marker }
 
 pub type Coordinator {
+  pub readonly max_attempts: AttemptNumber,
   open: Map<Attempt, Plan>,             // on disk
   closed: Map<Attempt, ClosedAttempt>,  // on disk
   phases: Map<Attempt, Phase>,          // in memory
@@ -27,8 +28,8 @@ pub type Coordinator {
     }
   }
 
-pub fn Coordinator.new() -> Coordinator {
-  Coordinator { open: Map(), closed: Map(), phases: Map() }
+pub fn Coordinator.new(max_attempts: AttemptNumber = 1) -> Coordinator {
+  Coordinator { max_attempts, open: Map(), closed: Map(), phases: Map() }
 }
 
 // Returns none if the attempt was never begun.
@@ -39,6 +40,17 @@ pub fn Coordinator.progress(self, attempt: Attempt) -> Progress? {
 
   // This is the recovery rule. If a crash has wiped an attempt's phase, search for its marker.
   Progress { plan: try @open.get(attempt), phase: @phases.get(attempt) else :searching }
+}
+
+// The attempt that follows once all of the job's systems have carried out this one's marker.
+pub fn Coordinator.attempt_after(self, attempt: Attempt, marker: Marker) -> Attempt? {
+  match marker {
+    :abort(:timed_out(_) | :coordinator_crashed) if attempt.number < @max_attempts => Attempt {
+      job: attempt.job,
+      number: attempt.number + 1,
+    }
+    else => none
+  }
 }
 
 pub fn Coordinator.open_attempts(self) -> List<Attempt> {
@@ -70,10 +82,15 @@ pub fn Coordinator.submit(edit self, job: Str, systems: [System]) -> List<Messag
     other == first or @progress(other) == (old self).progress(other)
   }
 
-  @begin(Attempt.first(job), Plan.for_systems(systems))
+  plan = Plan.for_systems(systems)
+  attempt = Attempt.first(job)
+  @phases[attempt] = Phase.first(plan)
+  @open[attempt] = plan
+  @unanswered(attempt)
 }
 
 // Returns only the requests that the reply makes new. Repeating the others is left to `time_out`.
+// If the reply ends an attempt and the job is tried again, they're the next attempt's first.
 pub fn Coordinator.receive(
   edit self,
   attempt: Attempt,
@@ -91,8 +108,13 @@ pub fn Coordinator.receive(
 
   Progress { plan, phase } =
     @progress(attempt) else panic("systems reply only about attempts that were begun")
+  if phase is :done(_) { return [] }  // Closing it again would start the next attempt over.
+
+  next_phase = phase.after_reply(plan, sender, reply)
+  if next_phase is :done(marker) { return @close(attempt, plan, marker) }
+
   already_sent = @unanswered(attempt)
-  @enter(attempt, plan, phase.after_reply(plan, sender, reply))
+  @phases[attempt] = next_phase
   @unanswered(attempt).filter(message => not already_sent.has(message))
 }
 
@@ -105,8 +127,10 @@ pub fn Coordinator.time_out(edit self, attempt: Attempt, waited: Duration) -> Li
     other == attempt or @progress(other) == (old self).progress(other)
   }
 
-  if waited >= patience and @progress(attempt) is some(Progress { plan, phase }) {
-    @enter(attempt, plan, phase.after_giving_up(plan))
+  if waited >= patience
+      and @progress(attempt) is some(Progress { plan, phase })
+      and phase is not :done(_) {
+    @phases[attempt] = phase.after_giving_up(plan)
   }
 
   @unanswered(attempt)
@@ -127,22 +151,16 @@ pub fn Coordinator.crash(edit self) {
   @phases = Map()
 }
 
-fn Coordinator.begin(edit self, attempt: Attempt, take plan: Plan) -> List<Message> {
-  @phases[attempt] = Phase.first(plan)
-  @open[attempt] = plan
-  @unanswered(attempt)
-}
+// This is one save, so no crash can come between an attempt's end and the start of the next.
+fn Coordinator.close(edit self, attempt: Attempt, plan: Plan, marker: Marker) -> List<Message> {
+  @closed[attempt] = ClosedAttempt { plan, marker }
+  @open.swap_remove(attempt)
+  @phases.swap_remove(attempt)
 
-fn Coordinator.enter(edit self, attempt: Attempt, plan: Plan, take phase: Phase) {
-  proved require if phase.may_send_invoice() { @may_send_invoice(attempt) }
-
-  if phase is :done(marker) {
-    @closed[attempt] = ClosedAttempt { plan, marker }
-    @open.swap_remove(attempt)
-    @phases.swap_remove(attempt)
-  } else {
-    @phases[attempt] = phase
-  }
+  next = @attempt_after(attempt, marker) else return []
+  @open[next] = plan
+  @phases[next] = Phase.first(plan)
+  @unanswered(next)
 }
 
 fn Coordinator.unanswered(self, attempt: Attempt) -> List<Message> {

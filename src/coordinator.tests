@@ -1,4 +1,4 @@
-import ./messages { Request }
+import ./messages { Reason, Request }
 import ./plans { SystemSet }
 
 const ring = Attempt.first("ring")
@@ -93,4 +93,42 @@ test "a timeout names just the preparers that were silent, whatever they say lat
   expect coordinator.time_out(ring, 1s) == [block]
   expect coordinator.receive(ring, :workshop, each(:promised, :declined)).is_empty()
   expect coordinator.time_out(ring, 2s) == [block]
+}
+
+const second = Attempt { job: "ring", number: 2 }
+
+// Gold has yet to say that it has aborted the first of two attempts.
+fn aborting_ring(reason: Reason) -> Coordinator {
+  var coordinator = Coordinator(max_attempts: 2)
+  _ = coordinator.submit("ring", [:gold, :invoicing])
+  coordinator.crash()
+  expect coordinator.receive(ring, :invoicing, :marker(:abort(reason)))
+    == [ask(:gold, :finish(:abort))]
+  coordinator
+}
+
+test "the last answer to an abort begins the next attempt, unless the job was declined" (
+  reason: Reason,
+) {
+  var coordinator = aborting_ring(reason)
+  requests = coordinator.receive(ring, :gold, :finished)
+  coordinator.crash()
+  if reason is :declined(_) {
+    expect requests.is_empty() and coordinator.open_attempts().is_empty()
+  } else {
+    expect requests == [Message { ..ask(:gold, :prepare), attempt: second }]
+    expect coordinator.open_attempts() == [second]
+  }
+}
+
+test "a late reply or timeout from one attempt leaves the next alone" (
+  late: Reply,
+  sender: System,
+) {
+  var coordinator = aborting_ring(:coordinator_crashed)
+  _ = coordinator.receive(ring, :gold, :finished)
+  _ = coordinator.receive(second, :gold, :promised)
+  expect coordinator.receive(ring, sender, late).is_empty()
+  expect coordinator.time_out(ring, 1h).is_empty()
+  expect coordinator.progress(second)?.phase == :committing
 }

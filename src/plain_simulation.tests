@@ -1,7 +1,7 @@
 // A slow, plain simulator, written from README.md and NOTES.md. It drives the real Cluster, but has
 // its own clock, network and timers. It has no noise, and never judges that a job is hopeless.
 import ./cluster { Cluster }
-import ./messages { Attempt, JobName, Message }
+import ./messages { Attempt, AttemptNumber, JobName, Message }
 import ./network { Fault, Link }
 import ./plans { System }
 import ./scripts { Action, Line, Node }
@@ -13,8 +13,9 @@ type Pending = arrival(Message) | round(Attempt, since: Duration, number: Int)
 
 type Office {
   round_limit: Int,
+  max_attempts: AttemptNumber,
   now: Duration = 0s,
-  cluster: Cluster = Cluster(),
+  cluster: Cluster,
   down: List<Node> = [],
   declines: List<(JobName, System)> = [],
   faults: List<(Link, Fault)> = [],
@@ -23,9 +24,14 @@ type Office {
   trace: Trace = [],
 }
 
-pub fn trace_of(script: [Line]) -> Trace {
+pub fn trace_of(script: [Line], max_attempts: AttemptNumber) -> Trace {
   // 200 rounds take two years, and each of the script's lines could spoil one more.
-  var office = Office { round_limit: 200 + script.size }
+  var office = Office {
+    round_limit: 200 + script.size,
+    max_attempts,
+    cluster: Cluster(max_attempts),
+  }
+
   for line in script.sorted_by(line => line.at) {
     while office.pending.any(((at, _)) => at < line.at) { office.step() }
     office.now = line.at
@@ -82,10 +88,14 @@ fn Office.submit_new_jobs(edit self) {
       continue
     }
 
-    @note(:submitted(Attempt.first(job)))
-    for request in requests { @send(request) }
-    @pending.push((@now + 100ms, :round(Attempt.first(job), @now, 1)))
+    @begin(Attempt.first(job), requests)
   }
+}
+
+fn Office.begin(edit self, attempt: Attempt, requests: [Message]) {
+  @note(:submitted(attempt))
+  for request in requests { @send(request) }
+  @pending.push((@now + 100ms, :round(attempt, @now, 1)))
 }
 
 fn Office.ask_again(edit self, attempt: Attempt, since: Duration, round: Int) {
@@ -119,7 +129,18 @@ fn Office.arrive(edit self, message: Message) {
 
   @note(:delivered(message))
   is_willing = not @declines.has((message.attempt.job, message.system))
-  for answer in @cluster.deliver(message, is_willing) { @send(answer) }
+  attempt = message.attempt
+  was_open = @cluster.outcome(attempt) is none
+  answers = @cluster.deliver(message, is_willing)
+  is_tried_again = was_open
+    and @cluster.outcome(attempt) == :abort
+    and @cluster.marker(attempt) is not some(:abort(:declined(_)))
+    and attempt.number != @max_attempts
+  if is_tried_again {
+    @begin(Attempt { ..attempt, number: attempt.number + 1 }, answers)
+  } else {
+    for answer in answers { @send(answer) }
+  }
 }
 
 fn Office.note(edit self, take observation: Observation) { @trace.push((@now, observation)) }

@@ -3,7 +3,7 @@
 import ./agenda { Agenda }
 import ./cluster { Cluster }
 import ./coordinator { patience }
-import ./messages { Attempt, JobName, Message }
+import ./messages { Attempt, AttemptNumber, JobName, Message }
 import ./network { Fault, Network, travel_times }
 import ./plans { Refusal, System, has_two_holdouts }
 import ./scripts { Action, Line, Node }
@@ -31,7 +31,7 @@ type Simulation {
   script: ProofOnly<List<Line>>,
   agenda: Agenda<Event> = Agenda(),
   network: Network,
-  cluster: Cluster = Cluster(),
+  cluster: Cluster,
   down: Set<Node> = Set(),
   incarnation: Int = 0,  // how many times the coordinator has crashed
   unwilling: Set<(JobName, System)> = Set(),
@@ -47,12 +47,22 @@ type Simulation {
   claim every method { @script == old @script }
 
 // No two of the script's jobs may have the same name.
-pub fn run<E>(script: [Line], seed: Int, observe: fn(Duration, Observation) fails E) -> Ending {
+pub fn run<E>(
+  script: [Line],
+  seed: Int,
+  observe: fn(Duration, Observation) fails E,
+  max_attempts: AttemptNumber = 1,
+) -> Ending {
   // Each job was accepted or refused on the whole of its line.
   claim if succeeds { has_scripted_plans(result.cluster, script) }
   claim if succeeds { has_scripted_refusals(result.refusals, script) }
 
-  var simulation = Simulation { script: proof_only(script), network: Network(seed) }
+  var simulation = Simulation {
+    script: proof_only(script),
+    network: Network(seed),
+    cluster: Cluster(max_attempts),
+  }
+
   var jobs = List<JobName>()
   for line in script {
     invariant simulation.script == script
@@ -197,7 +207,11 @@ fn Simulation.deliver(edit self, message: Message) {
   } else {
     @observations.push_back(:delivered(message))
     answers = @cluster.deliver(message, not @unwilling.has((message.attempt.job, message.system)))
-    @send(answers)
+    if answers.first() is some(first) and first.attempt != message.attempt {
+      @launch(first.attempt, answers)
+    } else {
+      @send(answers)
+    }
   }
 }
 

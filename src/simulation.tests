@@ -265,17 +265,32 @@ fn without_hopeless_requests(trace: Trace, script: [Line]) -> Trace {
   })
 }
 
-fn compare_with_plain(script: [Line]) {
+fn compare_with_plain(script: [Line], max_attempts: AttemptNumber = 1) {
   var trace: Trace = []
-  _ = run(script, 1, (at, observation) => trace.push((at, observation)))
+  _ = run(script, 1, (at, observation) => trace.push((at, observation)), max_attempts)
   expect without_hopeless_requests(trace, script)
-    == without_hopeless_requests(plain_simulation.trace_of(script), script)
+    == without_hopeless_requests(plain_simulation.trace_of(script, max_attempts), script)
 }
 
 test "a run matches, event for event, a plain simulator that keeps asking for years" (
   drawn: List<DrawnLine>,
 ) {
   compare_with_plain(script_of(drawn))
+}
+
+test "so does a run that tries jobs again" (drawn: List<DrawnLine>, max_attempts: AttemptNumber) {
+  compare_with_plain(script_of(drawn), max_attempts)
+}
+
+test "so does a restart at any moment around the start of the next attempt" {
+  script = """
+    0s job ring gold workshop invoicing
+    15ms restart coordinator
+    {each(60..100)}ms restart coordinator
+    80ms crash invoicing
+    3s restart invoicing
+    """
+  compare_with_plain(scripts.parse(script), 3)
 }
 
 test "so does a restart that finds both open jobs and new ones, around ties in time" {
@@ -296,4 +311,18 @@ test "so does a link that loses messages for weeks, or until the clock can count
   losses = "0s lose from invoicing\n".repeat(each(169, 400))
   compare_with_plain(scripts.parse("{losses}0s job ring gold workshop invoicing"))
   expect_outcome(losses, :commit)
+}
+
+test "each attempt has its own second of patience, and the last is the one that's allowed" {
+  max_attempts: AttemptNumber = each(1, 2, 100)
+
+  // Ten invoices are lost in each attempt, and then its block is answered in 20ms.
+  losses = List.filled_by(101, index => "{index * 1020}ms lose to invoicing\n".repeat(10))
+  script = scripts.parse(losses.join("") + "0s job ring invoicing")
+  var starts = List<(Int, Duration)>()
+  _ = run(script, 1, (at, observation) => {
+    if observation is :submitted(attempt) { starts.push((attempt.number, at)) }
+  }, max_attempts)
+
+  expect starts == List.filled_by(max_attempts, index => (index + 1, 1020ms * index))
 }
