@@ -42,6 +42,18 @@ pub fn Coordinator.progress(self, attempt: Attempt) -> Progress? {
   Progress { plan: try @open.get(attempt), phase: @phases.get(attempt) else :searching }
 }
 
+// For a job that was never accepted, this is the first attempt, which hasn't been begun.
+pub fn Coordinator.latest_attempt(self, job: Str) -> Attempt {
+  var latest = Attempt.first(job)
+  while latest.number < @max_attempts {
+    next = Attempt { job, number: latest.number + 1 }
+    if @progress(next) is none { break }
+    latest = next
+  }
+
+  latest
+}
+
 // The attempt that follows once all of the job's systems have carried out this one's marker.
 pub fn Coordinator.attempt_after(self, attempt: Attempt, marker: Marker) -> Attempt? {
   match marker {

@@ -2,6 +2,7 @@
 import cli
 import io
 import ./generator
+import ./messages { AttemptNumber }
 import ./narration
 import ./report
 import ./scripts { Line }
@@ -17,8 +18,9 @@ type Command =
   | generate(GenerateOptions)           // print a random script
 
 data RunOptions {
-  trace: Bool,    // print every message and crash first
-  seed: Int = 1,  // chooses the faults that noise causes
+  trace: Bool,               // print every message and crash first
+  seed: Int = 1,             // chooses the faults that noise causes
+  attempts: AttemptNumber?,  // give each job up to this many attempts, and say why any aborted
 }
 
 data GenerateOptions {
@@ -40,7 +42,7 @@ fn read_script(file: cli.File?) -> List<Line> {
 fn run(file: cli.File?, options: RunOptions) -> u8 {
   // The exit code is 0 exactly when the script was played and left every job settled.
   claim if succeeds {
-    (result == 0) == any simulation.run(_, _, _) returned played { report.is_settled(played) }
+    (result == 0) == any simulation.run(_, _, _, _) returned played { report.is_settled(played) }
   }
 
   // A script that can be read is played, whole and once.
@@ -57,10 +59,12 @@ fn run(file: cli.File?, options: RunOptions) -> u8 {
 
   ending = simulation.run(script, options.seed, (at, observation) => {
     if options.trace { Console.print(narration.line(at, observation)) }
-  })
+  }, max_attempts: options.attempts else 1)
 
   if options.trace { Console.print("") }
-  io.with_stdout(print => print(report.outcomes(ending)))
+  io.with_stdout(
+    print => print(report.outcomes(ending, shows_attempts: options.attempts is not none))
+  )
   if report.is_settled(ending) { 0 } else { exit_unfinished }
 }
 

@@ -3,7 +3,7 @@ part meanings
 
 import unicode
 import ./cluster { Cluster }
-import ./messages { Attempt }
+import ./messages { Attempt, Reason }
 import ./participant { Record }
 import ./plans { Refusal, System }
 import ./simulation { Ending }
@@ -14,6 +14,7 @@ table Status  | label: Str    | is_final: Bool {
   refused     | "refused"     | true
   committing  | "committing"  | false
   aborting    | "aborting"    | false
+  retrying    | "retrying"    | false
   undecided   | "undecided"   | false
   not_started | "not started" | false
 }
@@ -38,7 +39,7 @@ pub fn is_settled(ending: Ending) -> Bool {
   ending.jobs.all(job => status_of(ending, job).is_final)
 }
 
-pub fn outcomes(ending: Ending) -> Text {
+pub fn outcomes(ending: Ending, shows_attempts: Bool) -> Text {
   // Below its header, the table has one true row for each job.
   claim before unicode.format_table(cells, _) {
     cells.size == 1 + ending.jobs.size
@@ -47,12 +48,17 @@ pub fn outcomes(ending: Ending) -> Text {
 
   if ending.jobs.is_empty() { return "0 jobs\n" }
 
-  header: List<Text> = ["job", "outcome", "marker"]
+  var header: List<Text> = ["job", "outcome", "marker"]
+  if shows_attempts { header.insert(2, "attempts") }
   var rows: List<List<Text>> = [header + System.all.map(system => "{system.name}")]
-  for job in ending.jobs { rows.push(row_for(ending, job)) }
+  for job in ending.jobs { rows.push(row_for(ending, job, shows_attempts)) }
 
   var text = unicode.format_table(rows, []) + "\n"
   for job, refusal in ending.refusals { text.add("{describe_refusal(job, refusal)}\n") }
+  if shows_attempts {
+    for job in ending.jobs { text.add(abort_lines(ending.cluster, job)) }
+  }
+
   text + "{totals(ending)}\n"
 }
 
@@ -64,8 +70,31 @@ pub fn describe_refusal(job: Str, refusal: Refusal) -> Text {
   }
 }
 
+fn abort_lines(cluster: Cluster, job: Str) -> Text {
+  var lines = ""
+  for number in 1..=cluster.coordinator.latest_attempt(job).number {
+    if cluster.marker(Attempt { job, number }) is some(:abort(reason)) {
+      lines.add("{job} aborted on attempt {number}: {describe_reason(reason)}\n")
+    }
+  }
+
+  lines
+}
+
+fn describe_reason(reason: Reason) -> Text {
+  match reason {
+    :declined(system) => "declined by {system.name}"
+    :timed_out(silent) => {
+      names = System.all.filter(system => silent.has(system)).map(system => system.name)
+      "timed out waiting for {names.join(" and ")}"
+    }
+    :coordinator_crashed => "the coordinator crashed"
+  }
+}
+
 fn status_of(ending: Ending, job: Str) -> Status {
-  attempt = Attempt.first(job)
+  coordinator = ending.cluster.coordinator
+  attempt = coordinator.latest_attempt(job)
   if ending.cluster.plan(attempt) is none {
     return if ending.refusals.has(job) { :refused } else { :not_started }
   }
@@ -74,24 +103,30 @@ fn status_of(ending: Ending, job: Str) -> Status {
     (some(:commit), _) => :committed
     (some(:abort), _) => :aborted
     (none, some(:commit)) => :committing
+    (none, some(marker)) if coordinator.attempt_after(attempt, marker) is not none => :retrying
     (none, some(:abort(_))) => :aborting
     (none, none) => :undecided
   }
 }
 
 // The marker and the work are read from each system's own records, and not from the coordinator.
-fn row_for(ending: Ending, job: Str) -> List<Text> {
+fn row_for(ending: Ending, job: Str, shows_attempts: Bool) -> List<Text> {
   claim is_true_row(result, ending.cluster, job)
 
   cluster = ending.cluster
-  attempt = Attempt.first(job)
+  attempt = cluster.coordinator.latest_attempt(job)
   marker = if cluster.plan(attempt) is some(plan) and cluster.marker(attempt) is some(saved) {
     "{saved.outcome().name} in {plan.keeper.name}"
   } else {
     "none"
   }
 
-  var row: List<Text> = [job, status_of(ending, job).label, marker]
+  var row: List<Text> = [job, status_of(ending, job).label]
+  if shows_attempts {
+    row.push("{if cluster.plan(attempt) is none { 0 } else { attempt.number }}")
+  }
+
+  row.push(marker)
   for system in System.all {
     row.push(
       if cluster.involves(attempt, system) {
