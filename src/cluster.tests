@@ -4,13 +4,23 @@ import ./phases { Phase }
 
 const ring = Attempt.first("ring")
 
-type Step = deliver(Message, is_willing: Bool) | time_out(Duration) | crash
+type Step = deliver(Message, is_willing: Bool) | time_out(Attempt, Duration) | crash
 
 // A Cluster's state, as a key. `sent` has a bit for each message.
-data Snapshot { phase: Phase?, records: List<Record>, sent: u64 }
+data Snapshot { phases: List<Phase?>, records: List<Record>, sent: u64 }
+
+fn Cluster.begun(self) -> List<Attempt> {
+  List
+    .filled_by(@coordinator.max_attempts + 1, index => Attempt { ..ring, number: index + 1 })
+    .filter(attempt => @plan(attempt) is not none)
+}
 
 fn Cluster.possible_steps(self) -> List<Step> {
-  var steps: List<Step> = [:crash, :time_out(0s), :time_out(1h)]
+  var steps: List<Step> = [:crash]
+  for attempt in @begun() {
+    steps.extend([:time_out(attempt, 0s), :time_out(attempt, 1h)])
+  }
+
   for message in @sent {
     steps.extend([:deliver(message, true), :deliver(message, false)])
   }
@@ -21,7 +31,7 @@ fn Cluster.possible_steps(self) -> List<Step> {
 fn Cluster.after(take self, step: Step) -> Cluster {
   match step {
     :deliver(message, is_willing) => _ = @deliver(message, is_willing)
-    :time_out(waited) => _ = @time_out(ring, waited)
+    :time_out(attempt, waited) => _ = @time_out(attempt, waited)
     :crash => @crash_coordinator()
   }
 
@@ -36,29 +46,48 @@ fn Cluster.snapshot(self, edit bits: Map<Message, Int>) -> Snapshot {
   }
 
   Snapshot {
-    phase: @coordinator.progress(ring)?.phase,
-    records: System.all.map(system => @record(ring, system)),
+    phases: @begun().map(attempt => @coordinator.progress(attempt)?.phase),
+    records: @begun().flat_map(attempt => System.all.map(system => @record(attempt, system))),
     sent,
   }
 }
 
 // Lets the job finish with no more faults, after a single round of retries.
 fn Cluster.healed(take self) -> Cluster {
-  var in_flight = @time_out(ring, 0s)
+  var in_flight = @time_out(@coordinator.latest_attempt("ring"), 0s)
   while in_flight.pop() is some(message) { in_flight.append(@deliver(message, true)) }
   self
 }
 
 fn check_state(cluster: Cluster, systems: [System]) -> Outcome {
-  expect can_finish(cluster, ring, 0s, true)
+  expect can_finish(cluster, cluster.coordinator.latest_attempt("ring"), 0s, true)
+  for system in System.all {
+    expect cluster.begun().count(attempt => cluster.record(attempt, system).work is :prepared) <= 1
+  }
 
   healed = cluster.healed()
-  outcome = healed.outcome(ring) else panic("the job is stuck")
-  expect System.all.filter_map(system => healed.record(ring, system).marker?.outcome()) == [outcome]
+  attempts = healed.begun()
+  outcomes = attempts.map(attempt => check_attempt(cluster, healed, attempt, systems))
+  last = attempts.size - 1
+  expect not outcomes[..last].has(:commit)
+  expect healed.marker(attempts[last]) is some(:commit | :abort(:declined(_)))
+    or attempts.size == cluster.coordinator.max_attempts
+  outcomes[last]
+}
+
+fn check_attempt(
+  cluster: Cluster,
+  healed: Cluster,
+  attempt: Attempt,
+  systems: [System],
+) -> Outcome {
+  outcome = healed.outcome(attempt) else panic("the job is stuck")
+  expect System.all.filter_map(system => healed.record(attempt, system).marker?.outcome())
+    == [outcome]
 
   for system in System.all {
-    work = cluster.record(ring, system).work
-    final_work = healed.record(ring, system).work
+    work = cluster.record(attempt, system).work
+    final_work = healed.record(attempt, system).work
     if work is :committed | :aborted { expect final_work == work }
     if systems.has(system) {
       expect final_work == if outcome is :commit { :committed } else { :aborted }
@@ -70,8 +99,8 @@ fn check_state(cluster: Cluster, systems: [System]) -> Outcome {
   outcome
 }
 
-fn explore(systems: [System]) {
-  var start = Cluster()
+fn explore(systems: [System], max_attempts: AttemptNumber = 1) {
+  var start = Cluster(max_attempts)
   _ = start.submit("ring", systems)
 
   var pending: List<Cluster> = [start]
@@ -94,6 +123,11 @@ test "from every state, the spec's job can finish, and ends everywhere as its ma
 test "so can a job with no holdout, or with no preparer" {
   explore([:gold, :workshop])
   explore([:hallmarks])
+}
+
+test "a job that's tried again is never done twice, and never given up too soon" {
+  explore([:gold, :invoicing], max_attempts: 2)
+  explore([:hallmarks], max_attempts: 2)
 }
 
 test "a refused job leaves no trace" {

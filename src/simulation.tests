@@ -1,9 +1,10 @@
 import ./drawn_scripts { DrawnLine, is_left_down, script_of }
-import ./messages { Outcome, Request }
+import ./generator
+import ./messages { Outcome, Reason, Reply, Request }
 import ./network { Percent }
 import ./participant { Work }
 import ./plain_simulation { Trace }
-import ./plans { SystemSet }
+import ./plans { Plan, SystemSet }
 import ./scripts
 
 const ring = Attempt.first("ring")
@@ -215,8 +216,8 @@ test "with no faults, a job commits unless it's refused or declined" (jobs: List
   check_drawn(jobs, [], 0, 1)
 }
 
-fn check_nothing_left_to_do(script: [Line], seed: Int) {
-  ending = run(script, seed, (_, _) => {})
+fn check_nothing_left_to_do(script: [Line], seed: Int, max_attempts: AttemptNumber = 1) {
+  ending = run(script, seed, (_, _) => {}, max_attempts)
   if is_left_down(script, :coordinator) { return }
 
   running = System.all.filter(system => not is_left_down(script, :system(system)))
@@ -225,7 +226,7 @@ fn check_nothing_left_to_do(script: [Line], seed: Int) {
     :job(job, systems) = line.action else continue
     if ending.refusals.has(job) { continue }
 
-    attempt = Attempt.first(job)
+    attempt = cluster.coordinator.latest_attempt(job)
     plan = cluster.plan(attempt) else panic("the job was never started")
     if systems.all(system => running.has(system)) { expect cluster.outcome(attempt) is not none }
 
@@ -247,6 +248,16 @@ test "a run doesn't end while anything could still be done, whichever nodes stay
   seed: Int,
 ) {
   check_nothing_left_to_do([Line { at: 0s, action: :noise(noise) }] + script_of(drawn), seed)
+}
+
+test "nor does a run that tries jobs again" (
+  drawn: List<DrawnLine>,
+  noise: Percent,
+  seed: Int,
+  max_attempts: AttemptNumber,
+) {
+  script = [Line { at: 0s, action: :noise(noise) }] + script_of(drawn)
+  check_nothing_left_to_do(script, seed, max_attempts)
 }
 
 test "nor does it if a system dies at any step of a job, on a bad network" {
@@ -325,4 +336,70 @@ test "each attempt has its own second of patience, and the last is the one that'
   }, max_attempts)
 
   expect starts == List.filled_by(max_attempts, index => (index + 1, 1020ms * index))
+}
+
+// The systems that the coordinator heard this reply from, in order.
+fn senders(trace: Trace, attempt: Attempt, reply: Reply) -> List<System> {
+  trace.filter_map(((_, observation)) => {
+    :delivered(message) = observation else return none
+    if message.attempt == attempt and message.body == :reply(reply) { message.system } else { none }
+  })
+}
+
+// Judges a marker's reason by the script and the trace alone.
+fn check_reason(reason: Reason, attempt: Attempt, plan: Plan, script: [Line], trace: Trace) {
+  start = trace.find_where(((_, observation)) => observation == :submitted(attempt))
+    else panic("the attempt was never submitted")
+  since = copy trace[start..]
+  match reason {
+    :declined(system) => {
+      expect script.any(line => line.action == :decline(attempt.job, system))
+      expect system == plan.keeper or senders(since, attempt, :declined).first() == system
+    }
+    :timed_out(silent) => {
+      // A promise that comes at the deadline itself may be on either side of the timer.
+      deadline = trace[start].0 + 1s
+      early = senders(since.filter(((at, _)) => at < deadline), attempt, :promised)
+      in_time = senders(since.filter(((at, _)) => at <= deadline), attempt, :promised)
+      named = System.all.filter(system => silent.has(system))
+      if named == [plan.keeper] {
+        expect plan.preparers.all(system => in_time.has(system))
+      } else {
+        expect not named.is_empty()
+        expect named.all(system => plan.preparers.has(system) and not early.has(system))
+        expect plan.preparers.all(system => named.has(system) or in_time.has(system))
+      }
+    }
+    :coordinator_crashed => {
+      expect since.any(((_, observation)) => observation == :crashed(:coordinator))
+      expect senders(since, attempt, :no_marker).has(plan.keeper)
+    }
+  }
+}
+
+test "on a bad day, each job commits once, is declined or has all its attempts, for true reasons" (
+  seed: Int,
+  noise: Percent,
+) {
+  max_attempts: AttemptNumber = each(1, 3)
+  script = generator.generate(seed, 10) + [Line { at: 0s, action: :noise(noise) }]
+  var trace: Trace = []
+  ending = run(script, seed, (at, observation) => trace.push((at, observation)), max_attempts)
+  for job in ending.jobs.filter(name => not ending.refusals.has(name)) {
+    var is_over = false
+    for number in 1..=max_attempts + 1 {
+      attempt = Attempt { job, number }
+      expect trace.count(((_, seen)) => seen == :submitted(attempt)) == if is_over { 0 } else { 1 }
+      if is_over {
+        expect System.all.all(system => ending.cluster.record(attempt, system).work is :untouched)
+        continue
+      }
+
+      plan = ending.cluster.plan(attempt) else panic("the attempt was lost")
+      marker = ending.cluster.marker(attempt) else panic("the attempt is undecided")
+      expect ending.cluster.outcome(attempt) == marker.outcome()
+      if marker is :abort(reason) { check_reason(reason, attempt, plan, script, trace) }
+      is_over = marker is :commit | :abort(:declined(_)) or number == max_attempts
+    }
+  }
 }

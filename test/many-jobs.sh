@@ -13,3 +13,15 @@ echo "$committed committed, $aborted aborted, $refused refused"
 test $((committed + aborted + refused)) = 100000
 test "$refused" = "$(grep -c 'invoicing hallmarks' script)"
 test "$committed" -gt "$aborted"
+
+# With attempts to spare, only a job that's declined stays aborted.
+"$PROGRAM" run --attempts 100 script > out
+
+committed=$(grep -cE '^job[0-9]+ +committed +[0-9]+ +commit in [a-z]+( +(committed|-)){4}$' out)
+aborted=$(grep -cE '^job[0-9]+ +aborted +[0-9]+ +abort in [a-z]+( +(aborted|-)){4}$' out)
+attempts=$(awk '/^job/ && $3 ~ /^[0-9]+$/ { sum += $3 } END { print sum }' out)
+echo "$committed committed and $aborted aborted, in $attempts attempts"
+
+test $((committed + aborted + refused)) = 100000
+test "$aborted" = "$(grep -c ': declined by ' out)"
+test $((attempts - committed)) = "$(grep -c ' aborted on attempt ' out)"
