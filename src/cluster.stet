@@ -90,6 +90,8 @@ pub fn Cluster.submit(edit self, job: Str, systems: [System]) -> List<Message> {
 pub fn Cluster.deliver(edit self, message: Message, is_willing: Bool) -> List<Message> {
   require @sent.has(message)  // The network doesn't forge or damage messages.
 
+  claim every answer in result { @sent.has(answer) }
+
   // No system is made to promise or commit a job that it's unwilling to take on.
   claim if not is_willing
       and (old self).record(message.attempt, message.system).work is :untouched {
@@ -105,7 +107,10 @@ pub fn Cluster.deliver(edit self, message: Message, is_willing: Bool) -> List<Me
       and is_answer(reply, request)
   }
 
-  claim every other: Attempt { @answers_needed(other) <= (old self).answers_needed(other) }
+  claim every other: Attempt {
+    (old self).plan(other) is none or @answers_needed(other) <= (old self).answers_needed(other)
+  }
+
   claim if (old self).awaits(message) {
     @answers_needed(message.attempt) < (old self).answers_needed(message.attempt)
   }
@@ -125,6 +130,8 @@ pub fn Cluster.deliver(edit self, message: Message, is_willing: Bool) -> List<Me
 }
 
 pub fn Cluster.time_out(edit self, attempt: Attempt, waited: Duration) -> List<Message> {
+  claim every request in result { @sent.has(request) }
+
   // There's something to ask for as long as the attempt is open, and asking sets none back.
   claim result.is_empty() == (@plan(attempt) is none or @outcome(attempt) is not none)
   claim every other: Attempt { @answers_needed(other) <= (old self).answers_needed(other) }

@@ -19,6 +19,24 @@ pub type Coordinator {
 }
   // An attempt is never closed only in memory.
   claim every attempt: Attempt { @phases.get(attempt) is not some(:done(_)) }
+  // An attempt is begun only within the limit, and after all the job's others have been aborted.
+  claim every attempt: Attempt {
+    @progress(attempt) is none or attempt.number <= @max_attempts
+  }
+  claim every earlier: Attempt {
+    every later: Attempt {
+      if earlier.is_before(later) and @progress(later) is some(now) {
+        @calls_for_retry(earlier) and @progress(earlier)?.plan == now.plan
+      }
+    }
+  }
+  // The next attempt is never late or lost.
+  claim every attempt: Attempt {
+    every next: Attempt {
+      if attempt.is_just_before(next) and @calls_for_retry(attempt) { @progress(next) is not none }
+    }
+  }
+  claim every method { @max_attempts == old @max_attempts }
   // Once it has stopped trying to commit an attempt, it never goes back to it.
   claim every method {
     every attempt: Attempt {
@@ -44,8 +62,15 @@ pub fn Coordinator.progress(self, attempt: Attempt) -> Progress? {
 
 // For a job that was never accepted, this is the first attempt, which hasn't been begun.
 pub fn Coordinator.latest_attempt(self, job: Str) -> Attempt {
+  claim result.job == job and (result.number == 1 or @progress(result) is not none)
+  claim every later: Attempt {
+    if result.is_before(later) { @progress(later) is none }
+  }
+
   var latest = Attempt.first(job)
   while latest.number < @max_attempts {
+    invariant latest.job == job and (latest.number == 1 or @progress(latest) is not none)
+
     next = Attempt { job, number: latest.number + 1 }
     if @progress(next) is none { break }
     latest = next
@@ -113,9 +138,25 @@ pub fn Coordinator.receive(
     and @progress(attempt) is some(now)
     and now.plan == was.plan
     and now.phase == was.phase.after_reply(was.plan, sender, reply)
-  claim @calls_for(attempt, result)
+
+  // It changes no other attempt, except to begin the next from the start.
+  spec was_retried = (old self).calls_for_retry(attempt)
+  claim if was_retried or not @calls_for_retry(attempt) { @calls_for(attempt, result) }
+  claim every message in result {
+    @calls_for(message.attempt, result)
+      and (message.attempt == attempt or (old self).progress(message.attempt) is none)
+  }
+
   claim every other: Attempt {
-    other == attempt or @progress(other) == (old self).progress(other)
+    if not was_retried and @calls_for_retry(attempt) and attempt.is_just_before(other) {
+      (old self).progress(other) is none
+        and @progress(other) is some(now)
+        and now.phase == Phase.first(now.plan)
+        and @calls_for(other, result)
+        and @leaves_nobody_out(other, result)
+    } else {
+      other == attempt or @progress(other) == (old self).progress(other)
+    }
   }
 
   Progress { plan, phase } =
@@ -165,11 +206,14 @@ pub fn Coordinator.crash(edit self) {
 
 // This is one save, so no crash can come between an attempt's end and the start of the next.
 fn Coordinator.close(edit self, attempt: Attempt, plan: Plan, marker: Marker) -> List<Message> {
+  proved require @progress(attempt) is some(now) and now.plan == plan and now.phase is not :done(_)
+
+  following = @attempt_after(attempt, marker)
   @closed[attempt] = ClosedAttempt { plan, marker }
   @open.swap_remove(attempt)
   @phases.swap_remove(attempt)
 
-  next = @attempt_after(attempt, marker) else return []
+  next = following else return []
   @open[next] = plan
   @phases[next] = Phase.first(plan)
   @unanswered(next)
@@ -184,6 +228,13 @@ fn Coordinator.unanswered(self, attempt: Attempt) -> List<Message> {
     system,
     body: :request(try phase.request_for(plan, system)),
   })
+}
+
+// All of the job's systems have been heard to abort this attempt, and the job may have another.
+pub spec fn Coordinator.calls_for_retry(self, attempt: Attempt) -> Bool {
+  @progress(attempt)?.phase is some(:done(marker))
+    and not marker.ends_job()
+    and attempt.number < @max_attempts
 }
 
 // Each of these messages is a request that the attempt's phase calls for.

@@ -4,18 +4,30 @@ part of report
 
 spec fn is_true_status(label: Str, cluster: Cluster, attempt: Attempt) -> Bool {
   marker = cluster.marker(attempt)
+  is_last =
+    marker is some(:abort(:declined(_))) or attempt.number == cluster.coordinator.max_attempts
   every system: System {
     record = cluster.record(attempt, system)
     is_outsider = not cluster.involves(attempt, system)
     match label {
       "committed" => marker == :commit and (is_outsider or record.work is :committed)
-      "aborted" => marker is some(:abort(_)) and (is_outsider or record.work is :aborted)
+      "aborted" => marker is some(:abort(_))
+        and is_last
+        and (is_outsider or record.work is :aborted)
+        and is_committed_in_no_attempt(cluster, attempt.job, system)
       "committing" => marker == :commit and (is_outsider or record.work is :prepared | :committed)
-      "aborting" => marker is some(:abort(_)) and record.work is not :committed
+      "aborting" => marker is some(:abort(_)) and is_last and record.work is not :committed
+      "retrying" => marker is some(:abort(_)) and not is_last and record.work is not :committed
       "undecided" => record.marker is none and record.work is not :committed | :aborted
       "refused" | "not started" => is_outsider and record == Record {}
       else => false
     }
+  }
+}
+
+spec fn is_committed_in_no_attempt(cluster: Cluster, job: Str, system: System) -> Bool {
+  every attempt: Attempt {
+    attempt.job != job or cluster.record(attempt, system).work is not :committed
   }
 }
 
@@ -36,11 +48,18 @@ spec fn is_true_work(cell: Str, cluster: Cluster, attempt: Attempt, system: Syst
   }
 }
 
-spec fn is_true_row(row: [Text], cluster: Cluster, job: Str) -> Bool {
-  [name, label, marker, gold, workshop, invoicing, hallmarks] = row else return false
-  attempt = Attempt.first(job)
-  name == job
-    and is_true_status(label, cluster, attempt)
+spec fn is_true_count(cell: Str, cluster: Cluster, latest: Attempt) -> Bool {
+  cell == "{if cluster.plan(latest) is none { 0 } else { latest.number }}"
+}
+
+spec fn is_true_row(row: [Text], cluster: Cluster, job: Str, shows_attempts: Bool) -> Bool {
+  if row.size != (if shows_attempts { 8 } else { 7 }) { return false }
+
+  [marker, gold, workshop, invoicing, hallmarks] = row[row.size - 5..] else return false
+  attempt = cluster.coordinator.latest_attempt(job)
+  row[0] == job
+    and is_true_status(row[1], cluster, attempt)
+    and (not shows_attempts or is_true_count(row[2], cluster, attempt))
     and is_true_marker(marker, cluster, attempt)
     and is_true_work(gold, cluster, attempt, :gold)
     and is_true_work(workshop, cluster, attempt, :workshop)

@@ -10,6 +10,14 @@ pub data Attempt { job: JobName, number: AttemptNumber }
 
 pub fn Attempt.first(job: Str) -> Attempt { Attempt { job, number: 1 } }
 
+pub spec fn Attempt.is_before(self, other: Attempt) -> Bool {
+  @job == other.job and @number < other.number
+}
+
+pub spec fn Attempt.is_just_before(self, other: Attempt) -> Bool {
+  @job == other.job and @number + 1 == other.number
+}
+
 pub type Outcome = commit | abort
 
 pub type Reason = declined(System) | timed_out(SystemSet) | coordinator_crashed
@@ -19,6 +27,9 @@ pub type Marker = commit | abort(Reason)
 pub fn Marker.outcome(self) -> Outcome {
   if self is :commit { :commit } else { :abort }
 }
+
+// The job is over, however many attempts it has left.
+pub spec fn Marker.ends_job(self) -> Bool { self is :commit | :abort(:declined(_)) }
 
 pub type Request =
   | prepare          // Asks a preparer to promise that it can commit.

@@ -21,16 +21,16 @@ table Status  | label: Str    | is_final: Bool {
 
 pub fn is_settled(ending: Ending) -> Bool {
   claim result == every job in ending.jobs {
-    ending.cluster.outcome(Attempt.first(job)) is not none
+    ending.cluster.outcome(ending.cluster.coordinator.latest_attempt(job)) is not none
       or (ending.refusals.has(job) and ending.cluster.plan(Attempt.first(job)) is none)
   }
 
   // In a run that's called settled, no system is left holding a promise or waiting for its work.
   claim if result {
-    every job in ending.jobs {
+    every attempt: Attempt {
       every system: System {
-        if ending.cluster.involves(Attempt.first(job), system) {
-          ending.cluster.record(Attempt.first(job), system).work is :committed | :aborted
+        if ending.jobs.has(attempt.job) and ending.cluster.involves(attempt, system) {
+          ending.cluster.record(attempt, system).work is :committed | :aborted
         }
       }
     }
@@ -42,8 +42,9 @@ pub fn is_settled(ending: Ending) -> Bool {
 pub fn outcomes(ending: Ending, shows_attempts: Bool) -> Text {
   // Below its header, the table has one true row for each job.
   claim before unicode.format_table(cells, _) {
-    cells.size == 1 + ending.jobs.size
-      and every index, job in ending.jobs { is_true_row(cells[1 + index], ending.cluster, job) }
+    cells.size == 1 + ending.jobs.size and every index, job in ending.jobs {
+      is_true_row(cells[1 + index], ending.cluster, job, shows_attempts)
+    }
   }
 
   if ending.jobs.is_empty() { return "0 jobs\n" }
@@ -93,6 +94,8 @@ fn describe_reason(reason: Reason) -> Text {
 }
 
 fn status_of(ending: Ending, job: Str) -> Status {
+  claim is_true_status(result.label, ending.cluster, ending.cluster.coordinator.latest_attempt(job))
+
   coordinator = ending.cluster.coordinator
   attempt = coordinator.latest_attempt(job)
   if ending.cluster.plan(attempt) is none {
@@ -111,7 +114,7 @@ fn status_of(ending: Ending, job: Str) -> Status {
 
 // The marker and the work are read from each system's own records, and not from the coordinator.
 fn row_for(ending: Ending, job: Str, shows_attempts: Bool) -> List<Text> {
-  claim is_true_row(result, ending.cluster, job)
+  claim is_true_row(result, ending.cluster, job, shows_attempts)
 
   cluster = ending.cluster
   attempt = cluster.coordinator.latest_attempt(job)
