@@ -29,6 +29,7 @@ pub type Cluster {
         records_of(@participants, message.attempt),
       )
   }
+  claim every method { @coordinator.max_attempts == old @coordinator.max_attempts }
   // A marker, a commit and an abort are never undone, a system never takes back its verdict, and an
   // attempt keeps its plan.
   claim every method {
@@ -119,6 +120,15 @@ pub fn Cluster.deliver(edit self, message: Message, is_willing: Bool) -> List<Me
   claim every other: Attempt {
     if (old self).is_on_course(other) and (is_willing or other != message.attempt) {
       @is_on_course(other)
+    }
+  }
+
+  // A message changes nothing in another attempt, except to begin one that's then on course.
+  claim every other: Attempt {
+    if other != message.attempt {
+      (every system: System { @record(other, system) == (old self).record(other, system) })
+        and (@coordinator.progress(other) == (old self).coordinator.progress(other)
+          or ((old self).plan(other) is none and @is_on_course(other)))
     }
   }
 

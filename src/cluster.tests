@@ -60,7 +60,7 @@ fn Cluster.healed(take self) -> Cluster {
 }
 
 fn check_state(cluster: Cluster, systems: [System]) -> Outcome {
-  expect can_finish(cluster, cluster.coordinator.latest_attempt("ring"), 0s, true)
+  expect can_finish(cluster, "ring", 0s, true)
   for system in System.all {
     expect cluster.begun().count(attempt => cluster.record(attempt, system).work is :prepared) <= 1
   }

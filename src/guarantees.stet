@@ -77,6 +77,36 @@ pub proof fn outsiders_are_left_alone(cluster: Cluster, attempt: Attempt, system
   claim cluster.involves(attempt, system) or cluster.record(attempt, system) == Record {}
 }
 
+pub proof fn no_job_is_done_twice(
+  cluster: Cluster,
+  one: Attempt,
+  other: Attempt,
+  first: System,
+  second: System,
+) {
+  require one.job == other.job, one != other
+
+  // Once one of a job's attempts has committed anywhere, no other has, in any system.
+  claim if cluster.record(one, first).work is :committed {
+    cluster.record(other, second).work is not :committed
+  }
+
+  // Nor are two of its attempts ever promised at once, even by different systems.
+  claim if cluster.record(one, first).work is :prepared {
+    cluster.record(other, second).work is not :prepared
+  }
+}
+
+pub proof fn a_last_attempt_stays_last(cluster: Cluster, last: Attempt, later: Attempt) {
+  require last.is_before(later)
+
+  // A marker and the limit never change, so neither does this.
+  claim if cluster.marker(last) is some(:commit | :abort(:declined(_)))
+      or last.number == cluster.coordinator.max_attempts {
+    cluster.plan(later) is none
+  }
+}
+
 // Nothing has been saved, sent or decided that leads to this attempt's abort.
 pub spec fn Cluster.is_on_course(self, attempt: Attempt) -> Bool {
   @coordinator.progress(attempt) is some(now)

@@ -6,19 +6,38 @@ part of cluster
 const most_answers_needed = 5
 
 // This is a theorem, written as a function because a claim can't take a cluster's steps. Whatever
-// has happened so far, an attempt is closed once five of its requests have been answered.
-pub fn can_finish(
-  take cluster: Cluster,
-  attempt: Attempt,
-  waited: Duration,
-  is_willing: Bool,
-) -> Bool {
-  require cluster.plan(attempt) is not none
+// has happened so far, an accepted job commits, or is declined, or has all of its attempts.
+pub fn can_finish(take cluster: Cluster, job: Str, waited: Duration, is_willing: Bool) -> Bool {
+  require cluster.plan(Attempt.first(job)) is not none
 
   claim result
   claim never panics
 
+  max_attempts = cluster.coordinator.max_attempts
+  for number in 1..max_attempts {
+    invariant cluster.coordinator.max_attempts == max_attempts
+    invariant cluster.plan(Attempt { job, number }) is not none
+
+    attempt = Attempt { job, number }
+    finish(edit cluster, attempt, waited, is_willing)
+    if cluster.marker(attempt) is some(:commit | :abort(:declined(_))) { return true }
+  }
+
+  last = Attempt { job, number: max_attempts }
+  finish(edit cluster, last, waited, is_willing)
+  cluster.outcome(last) is not none
+}
+
+// An attempt is closed once five of its requests have been answered.
+fn finish(edit cluster: Cluster, attempt: Attempt, waited: Duration, is_willing: Bool) {
+  proved require cluster.plan(attempt) is not none
+
+  claim cluster.outcome(attempt) is not none
+  claim cluster.coordinator.max_attempts == old cluster.coordinator.max_attempts
+  claim never panics
+
   for answered in 0..most_answers_needed {
+    invariant cluster.coordinator.max_attempts == old cluster.coordinator.max_attempts
     invariant cluster.plan(attempt) is not none
     invariant cluster.answers_needed(attempt) <= most_answers_needed - answered
 
@@ -30,8 +49,6 @@ pub fn can_finish(
     prove cluster.awaits(replies[0])
     _ = cluster.deliver(replies[0], is_willing)
   }
-
-  cluster.outcome(attempt) is not none
 }
 
 // The most answers that the attempt can still need, unless the coordinator crashes.

@@ -48,6 +48,7 @@ fn run(file: cli.File?, options: RunOptions) -> u8 {
   // A script that can be read is played, whole and once.
   claim after read_script(_) returned lines { simulation.run(script: lines) called }
   claim simulation.run.calls.size <= 1
+  claim before simulation.run(max_attempts: limit) { limit == (options.attempts else 1) }
 
   script = read_script(file) catch failure {
     return match failure {
@@ -57,14 +58,14 @@ fn run(file: cli.File?, options: RunOptions) -> u8 {
     }
   }
 
+  max_attempts = options.attempts else 1
   ending = simulation.run(script, options.seed, (at, observation) => {
     if options.trace { Console.print(narration.line(at, observation)) }
-  }, max_attempts: options.attempts else 1)
+  }, max_attempts)
 
   if options.trace { Console.print("") }
-  io.with_stdout(
-    print => print(report.outcomes(ending, shows_attempts: options.attempts is not none))
-  )
+  shows_attempts = options.attempts is not none
+  io.with_stdout(print => print(report.outcomes(ending, shows_attempts)))
   if report.is_settled(ending) { 0 } else { exit_unfinished }
 }
 

@@ -45,6 +45,9 @@ type Simulation {
   claim every (job, systems) in @inbox.items() { has_job(@script, job, systems) }
   claim has_scripted_plans(@cluster, @script) and has_scripted_refusals(@refusals, @script)
   claim every method { @script == old @script }
+  claim every method {
+    @cluster.coordinator.max_attempts == old @cluster.coordinator.max_attempts
+  }
 
 // No two of the script's jobs may have the same name.
 pub fn run<E>(
@@ -53,6 +56,8 @@ pub fn run<E>(
   observe: fn(Duration, Observation) fails E,
   max_attempts: AttemptNumber = 1,
 ) -> Ending {
+  claim if succeeds { result.cluster.coordinator.max_attempts == max_attempts }
+
   // Each job was accepted or refused on the whole of its line.
   claim if succeeds { has_scripted_plans(result.cluster, script) }
   claim if succeeds { has_scripted_refusals(result.refusals, script) }
@@ -66,6 +71,7 @@ pub fn run<E>(
   var jobs = List<JobName>()
   for line in script {
     invariant simulation.script == script
+    invariant simulation.cluster.coordinator.max_attempts == max_attempts
 
     simulation.schedule(line.at, :scripted(line.action))
     if line.action is :job(name, _) { jobs.push(name) }
@@ -73,6 +79,7 @@ pub fn run<E>(
 
   while simulation.agenda.advance() is some(event) {
     invariant simulation.script == script
+    invariant simulation.cluster.coordinator.max_attempts == max_attempts
 
     simulation.handle(event)
     while simulation.observations.pop_front() is some(observation) {
