@@ -99,6 +99,17 @@ pub fn Cluster.deliver(edit self, message: Message, is_willing: Bool) -> List<Me
     @record(message.attempt, message.system).work is not :prepared | :committed
   }
 
+  // A job loses its other attempts only to a system that really was unwilling.
+  claim if is_willing and @record(message.attempt, message.system).work is :declined {
+    (old self).record(message.attempt, message.system).work is :declined
+  }
+
+  claim if (old self).marker(message.attempt) is none
+      and @marker(message.attempt) is some(:abort(:declined(decliner))) {
+    (old self).record(message.attempt, decliner).work is :declined
+      or (decliner == message.system and not is_willing)
+  }
+
   // Every request is answered, and no message sets an attempt back, however late it is.
   claim if message.body is :request(request) {
     result is [answer]

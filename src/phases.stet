@@ -46,6 +46,15 @@ pub fn Phase.after_reply(self, plan: Plan, sender: System, reply: Reply) -> Phas
 
 // Giving up is safe at any time. If the invoice was saved after all, the block finds its marker.
 pub fn Phase.after_giving_up(self, plan: Plan) -> Phase {
+  // A reason that has been chosen stands. A new one names just the systems that were being asked.
+  claim if @may_send_invoice() {
+    result is :blocking(:timed_out(silent)) and every system: System {
+      silent.has(system) == (@request_for(plan, system) is not none)
+    }
+  } else {
+    result == self
+  }
+
   match self {
     :preparing(waiting) => :blocking(:timed_out(SystemSet.of(waiting)))
     :committing => :blocking(:timed_out(SystemSet.of([plan.keeper])))

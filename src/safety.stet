@@ -43,6 +43,7 @@ spec fn is_founded(phase: Phase, plan: Plan, records: [Record]) -> Bool {
         waiting.has(system) or has_promised(system, plan, records)
       }
     :committing => every system in plan.preparers { has_promised(system, plan, records) }
+    :blocking(:declined(system)) => has_declined(system, plan, records)
     :searching | :blocking(_) => true
     :finishing(marker, waiting) => marker_of(plan, records) == marker
       and not waiting.is_empty()
@@ -61,11 +62,14 @@ spec fn is_justified(body: Body, system: System, plan: Plan, records: [Record]) 
       plan.preparers.has(system) and marker_of(plan, records)?.outcome() == outcome
     :request(:commit_now) => system == plan.keeper
       and every preparer in plan.preparers { has_promised(preparer, plan, records) }
+    :request(:block(:declined(decliner))) =>
+      system == plan.keeper and has_declined(decliner, plan, records)
     :request(:search | :block(_)) => system == plan.keeper
     :reply(:promised) => has_promised(system, plan, records)
     :reply(:finished) => has_finished(system, records)
     :reply(:marker(marker)) => marker_of(plan, records) == marker
-    :reply(:declined | :no_marker) => true  // These lead only to a block, which is always safe.
+    :reply(:declined) => has_declined(system, plan, records)
+    :reply(:no_marker) => true  // This leads only to a block, which is always safe.
   }
 }
 
@@ -77,6 +81,11 @@ spec fn marker_of(plan: Plan, records: [Record]) -> Marker? {
 spec fn has_promised(system: System, plan: Plan, records: [Record]) -> Bool {
   record_at(records, system).work is :prepared | :committed
     or marker_of(plan, records) is some(:abort(_))
+}
+
+// Once there's a marker, a decline can no longer become its reason.
+spec fn has_declined(system: System, plan: Plan, records: [Record]) -> Bool {
+  record_at(records, system).work is :declined or marker_of(plan, records) is not none
 }
 
 spec fn has_finished(system: System, records: [Record]) -> Bool {
