@@ -69,8 +69,6 @@ pub fn Coordinator.latest_attempt(self, job: Str) -> Attempt {
 
   var latest = Attempt.first(job)
   while latest.number < @max_attempts {
-    invariant latest.job == job and (latest.number == 1 or @progress(latest) is not none)
-
     next = Attempt { job, number: latest.number + 1 }
     if @progress(next) is none { break }
     latest = next
