@@ -61,34 +61,82 @@ left `committing` or `aborting` (it has a marker), `undecided` (it has none) or 
 the exit code is 1. The code is 2 for a bad script or command line, and 3 if output was lost, or
 141 if that's because a pipe was closed.
 
+## Trying again
+
+`run --attempts N` gives each job up to N attempts, from 1 to 100, and says why any of them aborted.
+
+    $ tmp/main run --attempts 3 examples/bad-day.txt
+    job     outcome    attempts  marker               gold       workshop   invoicing  hallmarks
+    ring    committed  1         commit in invoicing  committed  committed  committed  -
+    brooch  committed  2         commit in invoicing  committed  committed  committed  -
+    chain   aborted    1         abort in invoicing   aborted    aborted    aborted    -
+    tiara   refused    0         none                 -          -          -          -
+    repair  committed  1         commit in workshop   committed  committed  -          -
+    locket  committed  1         commit in invoicing  committed  committed  committed  -
+
+    tiara is refused: neither invoicing nor hallmarks can prepare
+    brooch aborted on attempt 1: the coordinator crashed
+    chain aborted on attempt 1: declined by gold
+    6 jobs: 4 committed, 1 aborted, 1 refused
+
+Each attempt follows the steps above from the start, with its own promises, marker, timer and second
+of patience. A `decline` applies to every attempt, so a system that agreed to one may decline the next.
+An abort marker is saved with one of these reasons:
+
+| Reason | What happened | Tried again? |
+|-|-|-|
+| `declined by gold` | The system that keeps the marker declined, or this was the first decline that the coordinator heard while preparing. | No |
+| `timed out waiting for gold and workshop` | The coordinator gave up while it was waiting for these systems. | Yes |
+| `the coordinator crashed` | The search after a restart found no marker. | Yes |
+
+The next attempt begins once the coordinator has heard from all of the job's systems that the last one
+is aborted, unless the job has had N. Until then the job is `retrying` and not `aborting`, so don't
+enter it again by hand. That's unfinished, so the exit code is 1.
+
+A job's row shows its latest attempt, and `attempts` is how many were begun, so 0 if it's refused or not
+started. In the trace, an attempt after the first goes by a name such as `brooch (attempt 2)`.
+
 ## What's proved
 
 ### Of the nodes
 
-These hold of the nodes' own code, for any number of jobs, however messages are lost, delayed,
-reordered or repeated, and whenever the coordinator crashes or times out.
+These hold of the nodes' own code, for any number of jobs and any limit on attempts, however messages
+are lost, delayed, reordered or repeated, and whenever the coordinator crashes or times out.
 
-- No job is committed in one system and aborted or declined in another.
-- Nothing is committed unless the job's commit marker exists. Once it does, the holdout has committed,
-  and each of the job's other systems has committed or is still holding its promise to.
-- A job has at most one marker. A holdout never prepares, and has committed exactly when it holds the
-  commit marker itself.
-- Nothing is aborted until an abort marker exists, and from then on no invoice can be saved.
-- A marker, a commit and an abort are never undone.
-- A system that's asked while it's unwilling doesn't take the job on, and none takes back a promise or
-  a decline.
-- No job is aborted unless a system was unwilling to take it on, or the coordinator crashed or had
-  waited a second for it. That the simulator passes on the right verdicts and times is only tested.
+Of each job:
+
+- No job is done twice. At most one of its attempts ever commits, in any system, and no two of them
+  hold promises at once.
+- The next attempt begins, with the same systems, exactly when the coordinator closes an aborted one
+  whose marker doesn't say `declined`, and the limit allows it. No crash loses it or resets the count.
+- No job can get stuck. Whatever has happened, once its requests are answered and the coordinator stays
+  up, an accepted job commits, or is declined, or has had exactly as many attempts as are allowed.
+- A message changes nothing in another attempt, except that it may begin the next.
 - A job is refused exactly when it has both holdouts or no system, and then no node changes and
   nothing is sent.
-- When the coordinator closes a job, each of its systems has done what the marker says, and no other
-  system has any work or marker for it.
-- After a crash, a closed job stays closed. Every other accepted job is on the coordinator's list to
-  recover, and goes back to searching for its marker.
-- The coordinator sends no invoice for a job that it has given up on, or accepted before a crash.
-- No job can get stuck. Whatever has happened, the coordinator has a request to send for each open
-  job, and closes it after at most five answers that it's waiting for, if it doesn't crash again
-  meanwhile. No timeout or late message sets a job back.
+
+Of each attempt:
+
+- No attempt is committed in one system and aborted or declined in another.
+- Nothing is committed unless the attempt's commit marker exists. Once it does, the holdout has
+  committed, and each of the job's other systems has committed or is still holding its promise to.
+- An attempt has at most one marker. A holdout never prepares, and has committed exactly when it holds
+  the commit marker itself.
+- Nothing is aborted until an abort marker exists, and from then on its invoice can't be saved.
+- A marker, its reason, a commit and an abort are never undone.
+- A marker says `declined by` only a system that was unwilling. When the coordinator gives up, it names
+  just the systems that it was still asking. The rest of choosing and passing on a reason is only tested.
+- A system that's asked while it's unwilling doesn't take the attempt on, and none takes back a promise
+  or a decline.
+- No attempt is aborted unless a system was unwilling to take it on, or the coordinator crashed or had
+  waited a second for it. That the simulator passes on the right verdicts and times is only tested.
+- When the coordinator closes an attempt, each of its systems has done what the marker says, and no
+  other system has any work or marker for it.
+- After a crash, a closed attempt stays closed. Every other that was begun is on the coordinator's list
+  to recover, and goes back to searching for its marker.
+- The coordinator sends no invoice for an attempt that it has given up on, or began before a crash.
+- The coordinator has a request to send for each open attempt, and closes it after at most five answers
+  that it's waiting for, if it doesn't crash again meanwhile. No timeout or late message sets it back.
 
 The model takes for granted that each save is atomic and survives a crash, and that a system saves
 before it replies, so that its crash only loses messages. That a delivered message was really sent,
@@ -100,9 +148,9 @@ and that a job's name is new, are checked at run time.
 |-|-|
 | If a script is read, each of its `job` lines gives a job with the line's whole name and exactly its systems, however many and in whatever order. A line's words are kept whole, up to the first that begins with `#`. | Splitting a line at its spaces, which a library does. Reading times and the other kinds of line, and that a valid script is read at all. |
 | Each job that a run accepts involves exactly the systems that its line names, and never both holdouts. Each that it refuses names both holdouts, or no system. | That every job does reach the coordinator once that's up. |
-| Each row's outcome, marker and cells are true of the systems' own records. So `committed` means committed in all of the job's systems, and `refused` that no system has saved anything. src/meanings.stet defines each word. | Passing the script's jobs to the table, and telling `refused` from `not started`. The header, the layout, the lines below the table, and printing it. |
-| `run` hands the simulator the whole script that it read. It gives 0 exactly when that was played and every job was closed or refused, unless output is lost. Then no system is left holding a promise for those jobs. | The list of jobs and refusals, which the simulator keeps. Passing that code on as the exit code, and the other codes. |
-| When a job's timer goes off, it's set again if the coordinator has any request for a system that's up. | Setting the first timer, ignoring those from before a crash, sending the requests, and waiting for restarts and late replies. So it's only tested that a whole run never ends too soon, and that it ends at all. |
+| Each row's outcome, count, marker and cells are true of the systems' own records of the job's latest attempt. So `committed` means committed in all of the job's systems, `aborted` that it's committed nowhere in any attempt and will never be tried again, and `refused` that no system has saved anything. src/meanings.stet defines each word. | Passing the script's jobs to the table, and telling `refused` from `not started`. The header, the layout, the lines below the table, such as the reasons, and printing it. |
+| `run` hands the simulator the whole script that it read, and the limit on attempts. It gives 0 exactly when that was played and every job was closed or refused, unless output is lost. Then no system is left holding a promise for those jobs. | Reading the options. The list of jobs and refusals, which the simulator keeps. Passing that code on as the exit code, and the other codes. |
+| When an attempt's timer goes off, it's set again if the coordinator has any request for a system that's up. | Setting the first timer, ignoring those from before a crash, sending the requests, and waiting for restarts and late replies. So it's only tested that a whole run never ends too soon, and that it ends at all. |
 | The wait between repeats is worked out as NOTES.md says. | That the timers keep to it. |
 
 ## What's only tested
@@ -110,13 +158,15 @@ and that a job's name is new, are checked at run time.
 - A run ends only when nothing more can be done. Unless the coordinator is left down, a job whose
   systems are all up has finished, and only a keeper that's down leaves a running system waiting. The
   tests generate overlapping jobs, crashes with and without restarts, faults and noise.
+- Each abort marker's reason fits what the script and the trace show.
 - With no faults, an accepted job commits unless it's declined.
 - The simulated clock, network and timers. Runs with no noise are compared, event for event, with the
   plain simulator in src/plain_simulation.tests.
 - The rest of reading scripts, generating them, and printing the trace.
-- A script in test/ runs 100,000 jobs. A million took 13 seconds and 1.5 GB. A run is far slower if a
-  holdout stays down while the coordinator keeps restarting, since each restart asks about every open
-  job again: 2,000 jobs and 600 restarts make about 5 million events.
+- A script in test/ runs 100,000 jobs. A million took 13 seconds and 1.5 GB, or 19 seconds and 1.7 GB
+  with `--attempts 100`. A run is far slower if a holdout stays down while the coordinator keeps
+  restarting, since each restart asks about every open job again: 2,000 jobs and 600 restarts make
+  about 5 million events.
 
 ## Where things are
 

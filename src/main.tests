@@ -274,6 +274,27 @@ test "the bad day ends as README.md shows" with scenarios {
   })
 }
 
+test "so does the bad day with three attempts" with scenarios {
+  stdout = """
+    job     outcome    attempts  marker               gold       workshop   invoicing  hallmarks
+    ring    committed  1         commit in invoicing  committed  committed  committed  -
+    brooch  committed  2         commit in invoicing  committed  committed  committed  -
+    chain   aborted    1         abort in invoicing   aborted    aborted    aborted    -
+    tiara   refused    0         none                 -          -          -          -
+    repair  committed  1         commit in workshop   committed  committed  -          -
+    locket  committed  1         commit in invoicing  committed  committed  committed  -
+
+    tiara is refused: neither invoicing nor hallmarks can prepare
+    brooch aborted on attempt 1: the coordinator crashed
+    chain aborted on attempt 1: declined by gold
+    6 jobs: 4 committed, 1 aborted, 1 refused
+
+    """
+  with_tool(() => {
+    expect run_command("run --attempts 3", input: bad_day) == CommandResult { stdout }
+  })
+}
+
 const late_invoice: [u8] = embed "../examples/late-invoice.txt"
 
 test "the trace shows a late invoice being turned away" with scenarios {
