@@ -100,8 +100,11 @@ pub fn Cluster.deliver(edit self, message: Message, is_willing: Bool) -> List<Me
   }
 
   // A job loses its other attempts only to a system that really was unwilling.
-  claim if is_willing and @record(message.attempt, message.system).work is :declined {
-    (old self).record(message.attempt, message.system).work is :declined
+  claim every system: System {
+    if @record(message.attempt, system).work is :declined {
+      (old self).record(message.attempt, system).work is :declined
+        or (system == message.system and not is_willing)
+    }
   }
 
   claim if (old self).marker(message.attempt) is none

@@ -173,6 +173,10 @@ pub fn Coordinator.receive(
 // recovered.
 pub fn Coordinator.time_out(edit self, attempt: Attempt, waited: Duration) -> List<Message> {
   claim if waited >= 1s { not @may_send_invoice(attempt) }
+  claim if waited >= 1s and (old self).progress(attempt) is some(was) {
+    @progress(attempt)?.phase == was.phase.after_giving_up(was.plan)
+  }
+
   claim @calls_for(attempt, result) and @leaves_nobody_out(attempt, result)
   claim every other: Attempt {
     other == attempt or @progress(other) == (old self).progress(other)
