@@ -170,6 +170,12 @@ pub fn Cluster.time_out(edit self, attempt: Attempt, waited: Duration) -> List<M
   requests
 }
 
+pub fn Cluster.cancel(edit self, job: Str) -> List<Message> {
+  requests = @coordinator.cancel(job)
+  @sent.extend(requests)
+  requests
+}
+
 pub fn Cluster.crash_coordinator(edit self) { @coordinator.crash() }
 
 fn Cluster.deliver_request(

@@ -1,13 +1,14 @@
-// Visits every state that one job can reach, by any order of deliveries, timeouts and crashes.
+// Visits every state that one job can reach, by any order of deliveries, timeouts, crashes and
+// cancellations.
 import ./messages { Outcome }
 import ./phases { Phase }
 
 const ring = Attempt.first("ring")
 
-type Step = deliver(Message, is_willing: Bool) | time_out(Attempt, Duration) | crash
+type Step = deliver(Message, is_willing: Bool) | time_out(Attempt, Duration) | crash | cancel
 
 // A Cluster's state, as a key. `sent` has a bit for each message.
-data Snapshot { phases: List<Phase?>, records: List<Record>, sent: u64 }
+data Snapshot { phases: List<Phase?>, recoveries: List<Phase>, records: List<Record>, sent: u64 }
 
 fn Cluster.begun(self) -> List<Attempt> {
   List
@@ -15,8 +16,8 @@ fn Cluster.begun(self) -> List<Attempt> {
     .filter(attempt => @plan(attempt) is not none)
 }
 
-fn Cluster.possible_steps(self) -> List<Step> {
-  var steps: List<Step> = [:crash]
+fn Cluster.possible_steps(self, may_cancel: Bool) -> List<Step> {
+  var steps: List<Step> = if may_cancel { [:crash, :cancel] } else { [:crash] }
   for attempt in @begun() {
     steps.extend([:time_out(attempt, 0s), :time_out(attempt, 1h)])
   }
@@ -33,6 +34,7 @@ fn Cluster.after(take self, step: Step) -> Cluster {
     :deliver(message, is_willing) => _ = @deliver(message, is_willing)
     :time_out(attempt, waited) => _ = @time_out(attempt, waited)
     :crash => @crash_coordinator()
+    :cancel => _ = @cancel("ring")
   }
 
   self
@@ -47,6 +49,7 @@ fn Cluster.snapshot(self, edit bits: Map<Message, Int>) -> Snapshot {
 
   Snapshot {
     phases: @begun().map(attempt => @coordinator.progress(attempt)?.phase),
+    recoveries: @begun().map(attempt => @coordinator.recovery(attempt)),
     records: @begun().flat_map(attempt => System.all.map(system => @record(attempt, system))),
     sent,
   }
@@ -72,7 +75,20 @@ fn check_state(cluster: Cluster, systems: [System]) -> Outcome {
   expect not outcomes[..last].has(:commit)
   expect healed.marker(attempts[last]) is some(:commit | :abort(:declined(_)))
     or attempts.size == cluster.coordinator.max_attempts
+    or cluster.coordinator.is_cancelled(attempts[last])
   outcomes[last]
+}
+
+// Cancels the job in this state, and lets it finish, with or without a crash first.
+fn check_cancelling(cluster: Cluster, systems: [System]) {
+  attempts = cluster.begun()
+  latest = attempts[attempts.size - 1]
+  cancelled = cluster.after(:cancel)
+  for healed in [cancelled.healed(), cancelled.after(:crash).healed()] {
+    expect healed.begun() == attempts
+    outcome = check_attempt(cluster, healed, latest, systems)
+    expect (outcome is :commit) == (cluster.marker(latest) == :commit)
+  }
 }
 
 fn check_attempt(
@@ -99,7 +115,7 @@ fn check_attempt(
   outcome
 }
 
-fn explore(systems: [System], max_attempts: AttemptNumber = 1) {
+fn explore(systems: [System], max_attempts: AttemptNumber = 1, may_cancel: Bool = false) {
   var start = Cluster(max_attempts)
   _ = start.submit("ring", systems)
 
@@ -107,7 +123,8 @@ fn explore(systems: [System], max_attempts: AttemptNumber = 1) {
   var seen = Set<Snapshot>(), bits = Map<Message, Int>(), outcomes = Set<Outcome>()
   while pending.pop() is some(cluster) {
     outcomes.add(check_state(cluster, systems))
-    for step in cluster.possible_steps() {
+    if may_cancel { check_cancelling(cluster, systems) }
+    for step in cluster.possible_steps(may_cancel) {
       next = cluster.after(step)
       if seen.add(next.snapshot(edit bits)) { pending.push(next) }
     }
@@ -128,6 +145,15 @@ test "so can a job with no holdout, or with no preparer" {
 test "a job that's tried again is never done twice, and never given up too soon" {
   explore([:gold, :invoicing], max_attempts: 2)
   explore([:hallmarks], max_attempts: 2)
+}
+
+test "from every state, a cancelled job is aborted everywhere, unless its invoice came first" {
+  explore([:gold, :workshop, :invoicing], may_cancel: true)
+}
+
+test "from every state, a cancelled job is never tried again" {
+  set_time_limit(120s)
+  explore([:gold, :invoicing], max_attempts: 2, may_cancel: true)
 }
 
 test "a refused job leaves no trace" {

@@ -1,6 +1,6 @@
 // The coordinator's disk and memory. It saves no decision: an outcome is saved only for the record,
 // after every system has carried it out.
-import ./messages { Attempt, AttemptNumber, Marker, Message, Reply }
+import ./messages { Attempt, AttemptNumber, Marker, Message, Reason, Reply }
 import ./phases { Phase }
 import ./plans { Plan, System, has_two_holdouts }
 
@@ -15,6 +15,7 @@ pub type Coordinator {
   pub readonly max_attempts: AttemptNumber,
   open: Map<Attempt, Plan>,             // on disk
   closed: Map<Attempt, ClosedAttempt>,  // on disk
+  cancelled: Map<Attempt, Reason>,      // on disk, with the reason to block it for
   phases: Map<Attempt, Phase>,          // in memory
 }
   // An attempt is never closed only in memory.
@@ -47,7 +48,7 @@ pub type Coordinator {
   }
 
 pub fn Coordinator.new(max_attempts: AttemptNumber = 1) -> Coordinator {
-  Coordinator { max_attempts, open: Map(), closed: Map(), phases: Map() }
+  Coordinator { max_attempts, open: Map(), closed: Map(), cancelled: Map(), phases: Map() }
 }
 
 // Returns none if the attempt was never begun.
@@ -56,9 +57,16 @@ pub fn Coordinator.progress(self, attempt: Attempt) -> Progress? {
     return Progress { plan: closed.plan, phase: :done(closed.marker) }
   }
 
-  // This is the recovery rule. If a crash has wiped an attempt's phase, search for its marker.
-  Progress { plan: try @open.get(attempt), phase: @phases.get(attempt) else :searching }
+  Progress { plan: try @open.get(attempt), phase: @phases.get(attempt) else @recovery(attempt) }
 }
+
+// This is the recovery rule. If a crash has wiped an attempt's phase, search for its marker. A
+// cancelled attempt is blocked instead, since a search would give a late invoice more time.
+pub fn Coordinator.recovery(self, attempt: Attempt) -> Phase {
+  if @cancelled.get(attempt) is some(reason) { :blocking(reason) } else { :searching }
+}
+
+pub fn Coordinator.is_cancelled(self, attempt: Attempt) -> Bool { @cancelled.has(attempt) }
 
 // For a job that was never accepted, this is the first attempt, which hasn't been begun.
 pub fn Coordinator.latest_attempt(self, job: Str) -> Attempt {
@@ -79,6 +87,7 @@ pub fn Coordinator.latest_attempt(self, job: Str) -> Attempt {
 
 // The attempt that follows once all of the job's systems have carried out this one's marker.
 pub fn Coordinator.attempt_after(self, attempt: Attempt, marker: Marker) -> Attempt? {
+  if @is_cancelled(attempt) { return none }
   match marker {
     :abort(:timed_out(_) | :coordinator_crashed) if attempt.number < @max_attempts => Attempt {
       job: attempt.job,
@@ -191,6 +200,18 @@ pub fn Coordinator.time_out(edit self, attempt: Attempt, waited: Duration) -> Li
   @unanswered(attempt)
 }
 
+// Makes the job's open attempt its last, and returns the block to send if that's new.
+pub fn Coordinator.cancel(edit self, job: Str) -> List<Message> {
+  attempt = @latest_attempt(job)
+  Progress { phase, .. } = @progress(attempt) else return []
+  if phase is :done(_) or @is_cancelled(attempt) { return [] }
+
+  @cancelled[attempt] = if phase is :blocking(reason) { reason } else { :cancelled }
+  next_phase = phase.after_cancelling()
+  @phases[attempt] = next_phase
+  if next_phase == phase { [] } else { @unanswered(attempt) }
+}
+
 pub fn Coordinator.crash(edit self) {
   // Recovery never sends an invoice again.
   claim every attempt: Attempt { not @may_send_invoice(attempt) }
@@ -236,6 +257,7 @@ fn Coordinator.unanswered(self, attempt: Attempt) -> List<Message> {
 pub spec fn Coordinator.calls_for_retry(self, attempt: Attempt) -> Bool {
   @progress(attempt)?.phase is some(:done(marker))
     and not marker.ends_job()
+    and not @is_cancelled(attempt)
     and attempt.number < @max_attempts
 }
 

@@ -107,13 +107,13 @@ fn aborting_ring(reason: Reason) -> Coordinator {
   coordinator
 }
 
-test "the last answer to an abort begins the next attempt, unless the job was declined" (
+test "the last answer to an abort begins the next attempt, unless it was declined or cancelled" (
   reason: Reason,
 ) {
   var coordinator = aborting_ring(reason)
   requests = coordinator.receive(ring, :gold, :finished)
   coordinator.crash()
-  if reason is :declined(_) {
+  if reason is :declined(_) | :cancelled {
     expect requests.is_empty() and coordinator.open_attempts().is_empty()
   } else {
     expect requests == [Message { ..ask(:gold, :prepare), attempt: second }]
@@ -131,4 +131,62 @@ test "a late reply or timeout from one attempt leaves the next alone" (
   expect coordinator.receive(ring, sender, late).is_empty()
   expect coordinator.time_out(ring, 1h).is_empty()
   expect coordinator.progress(second)?.phase == :committing
+}
+
+test "a cancellation blocks an undecided job at once, and again after a crash" {
+  var coordinator = each(preparing_ring(), committing_ring())
+  if each(false, true) { coordinator.crash() }
+
+  block = ask(:invoicing, :block(:cancelled))
+  expect coordinator.cancel("ring") == [block]
+  expect coordinator.receive(ring, :gold, each(:promised, :declined)).is_empty()
+  expect coordinator.receive(ring, :invoicing, :no_marker).is_empty()
+  expect coordinator.time_out(ring, 1s) == [block]
+
+  coordinator.crash()
+  expect coordinator.time_out(ring, 0s) == [block]
+}
+
+test "an attempt that was being blocked keeps its reason when it's cancelled, even in a crash" {
+  var coordinator = preparing_ring()
+  block = if each(false, true) {
+    coordinator.receive(ring, :gold, :declined)
+  } else {
+    coordinator.time_out(ring, 1s)
+  }
+
+  expect coordinator.cancel("ring").is_empty()
+  expect coordinator.time_out(ring, 2s) == block
+  coordinator.crash()
+  expect coordinator.time_out(ring, 0s) == block
+}
+
+test "a cancellation that loses to the invoice commits the preparers" {
+  var coordinator = committing_ring()
+  commits = [ask(:gold, :finish(:commit)), ask(:workshop, :finish(:commit))]
+  if each(false, true) { _ = coordinator.cancel("ring") }
+  expect coordinator.receive(ring, :invoicing, :marker(:commit)) == commits
+  expect coordinator.cancel("ring").is_empty()
+  expect coordinator.time_out(ring, 1h) == commits
+}
+
+test "a cancelled job gets no further attempt, whatever its marker says" (reason: Reason) {
+  var coordinator = aborting_ring(reason)
+  expect coordinator.cancel("ring").is_empty()
+  if each(false, true) { coordinator.crash() }
+  _ = coordinator.receive(ring, :invoicing, :marker(:abort(reason)))
+  expect coordinator.receive(ring, :gold, :finished).is_empty()
+  expect coordinator.open_attempts().is_empty()
+}
+
+test "cancelling twice changes nothing, nor does cancelling a job that isn't open" {
+  var cancelled = preparing_ring()
+  _ = cancelled.cancel("ring")
+  var closed = aborting_ring(:declined(:gold))
+  _ = closed.receive(ring, :gold, :finished)
+
+  before = each(cancelled, closed, Coordinator())
+  var coordinator = copy before
+  expect coordinator.cancel("ring").is_empty()
+  expect coordinator == before
 }

@@ -6,7 +6,8 @@ part of cluster
 const most_answers_needed = 5
 
 // This is a theorem, written as a function because a claim can't take a cluster's steps. Whatever
-// has happened so far, an accepted job commits, or is declined, or has all of its attempts.
+// has happened so far, an accepted job commits, is declined or cancelled, or has all of its
+// attempts.
 pub fn can_finish(take cluster: Cluster, job: Str, waited: Duration, is_willing: Bool) -> Bool {
   require cluster.plan(Attempt.first(job)) is not none
 
@@ -19,8 +20,11 @@ pub fn can_finish(take cluster: Cluster, job: Str, waited: Duration, is_willing:
     invariant cluster.plan(Attempt { job, number }) is not none
 
     attempt = Attempt { job, number }
+    was_cancelled = cluster.coordinator.is_cancelled(attempt)
     finish(edit cluster, attempt, waited, is_willing)
-    if cluster.marker(attempt) is some(:commit | :abort(:declined(_))) { return true }
+    if was_cancelled or cluster.marker(attempt) is some(:commit | :abort(:declined(_))) {
+      return true
+    }
   }
 
   last = Attempt { job, number: max_attempts }

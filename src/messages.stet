@@ -20,7 +20,7 @@ pub spec fn Attempt.is_just_before(self, other: Attempt) -> Bool {
 
 pub type Outcome = commit | abort
 
-pub type Reason = declined(System) | timed_out(SystemSet) | coordinator_crashed
+pub type Reason = declined(System) | timed_out(SystemSet) | coordinator_crashed | cancelled
 
 pub type Marker = commit | abort(Reason)
 
@@ -29,7 +29,7 @@ pub fn Marker.outcome(self) -> Outcome {
 }
 
 // The job is over, however many attempts it has left.
-pub spec fn Marker.ends_job(self) -> Bool { self is :commit | :abort(:declined(_)) }
+pub spec fn Marker.ends_job(self) -> Bool { self is :commit | :abort(:declined(_) | :cancelled) }
 
 pub type Request =
   | prepare          // Asks a preparer to promise that it can commit.

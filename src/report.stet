@@ -90,6 +90,7 @@ fn describe_reason(reason: Reason) -> Text {
       "timed out waiting for {names.join(" and ")}"
     }
     :coordinator_crashed => "the coordinator crashed"
+    :cancelled => "cancelled"
   }
 }
 

@@ -374,6 +374,7 @@ fn check_reason(reason: Reason, attempt: Attempt, plan: Plan, script: [Line], tr
       expect since.any(((_, observation)) => observation == :crashed(:coordinator))
       expect senders(since, attempt, :no_marker).has(plan.keeper)
     }
+    :cancelled => panic("no script cancels a job")
   }
 }
 
