@@ -68,7 +68,12 @@ pub fn Cluster.outcome(self, attempt: Attempt) -> Outcome? {
   if @coordinator.progress(attempt)?.phase is some(:done(marker)) { marker.outcome() } else { none }
 }
 
-pub fn Cluster.submit(edit self, job: Str, systems: [System]) -> List<Message> {
+pub fn Cluster.submit(
+  edit self,
+  job: Str,
+  systems: [System],
+  is_cancelled: Bool = false,
+) -> List<Message> {
   // A job with two systems that can't prepare is refused, and then nothing is saved or sent.
   claim fails == (systems.is_empty() or has_two_holdouts(systems))
   claim if fails { identical(self, old self) }
@@ -76,13 +81,13 @@ pub fn Cluster.submit(edit self, job: Str, systems: [System]) -> List<Message> {
     every system: System { @involves(Attempt.first(job), system) == systems.has(system) }
   }
 
-  // An accepted job sets out to commit, and spoils no other.
-  claim if succeeds { @is_on_course(Attempt.first(job)) }
+  // An accepted job sets out to commit unless it's cancelled, and spoils no other.
+  claim if succeeds and not is_cancelled { @is_on_course(Attempt.first(job)) }
   claim every other: Attempt {
     if (old self).is_on_course(other) { @is_on_course(other) }
   }
 
-  requests = @coordinator.submit(job, systems)
+  requests = @coordinator.submit(job, systems, is_cancelled)
   @sent.extend(requests)
   requests
 }

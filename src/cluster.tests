@@ -156,8 +156,13 @@ test "from every state, a cancelled job is never tried again" {
   explore([:gold, :invoicing], max_attempts: 2, may_cancel: true)
 }
 
-test "a refused job leaves no trace" {
+test "a refused job leaves no trace, even if it's cancelled" {
   var cluster = Cluster()
-  expect cluster.submit("ring", [:gold, :invoicing, :hallmarks]) fails :two_holdouts(_, _)
+  expect cluster.submit(
+    "ring",
+    [:gold, :invoicing, :hallmarks],
+    is_cancelled: each(false, true),
+  ) fails :two_holdouts(_, _)
+  expect cluster.cancel("ring").is_empty()
   expect cluster == Cluster()
 }

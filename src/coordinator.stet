@@ -106,15 +106,23 @@ pub fn Coordinator.open_attempts(self) -> List<Attempt> {
   @open.keys()
 }
 
-// Saves a new job's plan, and returns the requests to send.
-pub fn Coordinator.submit(edit self, job: Str, systems: [System]) -> List<Message> {
+// Saves a new job's plan, and returns the requests to send. If the job was cancelled while it
+// waited, that's part of the same save.
+pub fn Coordinator.submit(
+  edit self,
+  job: Str,
+  systems: [System],
+  is_cancelled: Bool = false,
+) -> List<Message> {
   require @progress(Attempt.first(job)) is none
 
   spec first = Attempt.first(job)
   claim fails == (systems.is_empty() or has_two_holdouts(systems))
   claim if fails { identical(self, old self) }
   claim if succeeds {
-    @progress(first) is some(now) and now.phase == Phase.first(now.plan)
+    @is_cancelled(first) == is_cancelled
+      and @progress(first) is some(now)
+      and now.phase == if is_cancelled { :blocking(:cancelled) } else { Phase.first(now.plan) }
   }
 
   claim if succeeds and @progress(first) is some(now) {
@@ -130,7 +138,7 @@ pub fn Coordinator.submit(edit self, job: Str, systems: [System]) -> List<Messag
   attempt = Attempt.first(job)
   @phases[attempt] = Phase.first(plan)
   @open[attempt] = plan
-  @unanswered(attempt)
+  if is_cancelled { @cancel(job) } else { @unanswered(attempt) }
 }
 
 // Returns only the requests that the reply makes new. Repeating the others is left to `time_out`.

@@ -190,3 +190,12 @@ test "cancelling twice changes nothing, nor does cancelling a job that isn't ope
   expect coordinator.cancel("ring").is_empty()
   expect coordinator == before
 }
+
+test "a job that's cancelled while it waits is only ever blocked" {
+  var coordinator = Coordinator()
+  preparers: List<System> = each([System.gold, :workshop], List<System>())
+  block = ask(:invoicing, :block(:cancelled))
+  expect coordinator.submit("ring", preparers + [:invoicing], is_cancelled: true) == [block]
+  if each(false, true) { coordinator.crash() }
+  expect coordinator.time_out(ring, 0s) == [block]
+}
