@@ -609,3 +609,158 @@ test "any number of attempts but a whole one from 1 to 100 is a bad command line
     expect ran.stderr.lines()[0].contains("--attempts")
   })
 }
+
+test "a cancellation aborts an unfinished job, and leaves a finished one alone" with scenarios {
+  input = """
+    0ms job ring gold workshop invoicing
+    0ms job chain gold workshop invoicing
+    5ms cancel ring
+    200ms cancel ring
+    1000ms cancel chain
+    """
+  stdout = """
+    job    outcome    marker               gold       workshop   invoicing  hallmarks
+    ring   aborted    abort in invoicing   aborted    aborted    aborted    -
+    chain  committed  commit in invoicing  committed  committed  committed  -
+
+    2 jobs: 1 committed, 1 aborted
+
+    """
+  with_tool(() => {
+    expect run_command("run", input: input) == CommandResult { stdout }
+  })
+}
+
+test "the trace shows a cancellation, and the block that's sent at once" with scenarios {
+  input = """
+    0ms job ring gold invoicing
+    5ms cancel ring
+    """
+  stdout = """
+         0s  ring is submitted
+        5ms  coordinator is asked to cancel ring
+       10ms  coordinator -> gold       ring: prepare
+       15ms  coordinator -> invoicing  ring: block late attempts
+       20ms  coordinator <- gold       ring: promised
+       25ms  coordinator <- invoicing  ring: the marker says abort
+       35ms  coordinator -> gold       ring: abort
+       45ms  coordinator <- gold       ring: finished
+
+    job   outcome  attempts  marker              gold     workshop  invoicing  hallmarks
+    ring  aborted  1         abort in invoicing  aborted  -         aborted    -
+
+    ring aborted on attempt 1: cancelled
+    1 job: 1 aborted
+
+    """
+  with_tool(() => {
+    expect run_command("run --trace --attempts 3", input: input) == CommandResult { stdout }
+  })
+}
+
+test "a cancellation and its reason outlast a crash" with scenarios {
+  input = """
+    0ms crash workshop
+    0ms lose to invoicing
+    0ms job ring gold workshop invoicing
+    450ms cancel ring
+    470ms crash coordinator
+    1000ms restart coordinator
+    2000ms restart workshop
+    """
+  stdout = """
+    job   outcome  attempts  marker              gold     workshop  invoicing  hallmarks
+    ring  aborted  1         abort in invoicing  aborted  aborted   aborted    -
+
+    ring aborted on attempt 1: cancelled
+    1 job: 1 aborted
+
+    """
+  with_tool(() => {
+    expect run_command("run --attempts 3", input: input) == CommandResult { stdout }
+  })
+}
+
+test "a retrying job that's cancelled is aborting, and keeps its reason" with scenarios {
+  input = """
+    0ms crash workshop
+    0ms job ring gold workshop invoicing
+    0ms job chain gold workshop invoicing
+    2000ms cancel ring
+    """
+  stdout = """
+    job    outcome   attempts  marker              gold     workshop   invoicing  hallmarks
+    ring   aborting  1         abort in invoicing  aborted  untouched  aborted    -
+    chain  retrying  1         abort in invoicing  aborted  untouched  aborted    -
+
+    ring aborted on attempt 1: timed out waiting for workshop
+    chain aborted on attempt 1: timed out waiting for workshop
+    2 jobs: 1 aborting, 1 retrying
+
+    """
+  with_tool(() => {
+    expect run_command("run --attempts 3", input: input) == CommandResult { exit_code: 1, stdout }
+  })
+}
+
+test "a cancellation applies to the job's latest attempt" with scenarios {
+  input = """
+    0ms job ring gold workshop invoicing
+    15ms restart coordinator
+    80ms cancel ring
+    """
+  stdout = """
+    job   outcome  attempts  marker              gold     workshop  invoicing  hallmarks
+    ring  aborted  2         abort in invoicing  aborted  aborted   aborted    -
+
+    ring aborted on attempt 1: the coordinator crashed
+    ring aborted on attempt 2: cancelled
+    1 job: 1 aborted
+
+    """
+  with_tool(() => {
+    expect run_command("run --attempts 3", input: input) == CommandResult { stdout }
+  })
+}
+
+test "a job that's cancelled while it waits is refused as usual, or has one attempt"
+    with scenarios {
+  input = """
+    0ms crash coordinator
+    10ms job repair invoicing
+    10ms job tiara invoicing hallmarks
+    10ms job chain gold workshop invoicing
+    20ms cancel repair
+    20ms cancel tiara
+    1000ms restart coordinator
+    """
+  stdout = """
+    job     outcome    attempts  marker               gold       workshop   invoicing  hallmarks
+    repair  aborted    1         abort in invoicing   -          -          aborted    -
+    tiara   refused    0         none                 -          -          -          -
+    chain   committed  1         commit in invoicing  committed  committed  committed  -
+
+    tiara is refused: neither invoicing nor hallmarks can prepare
+    repair aborted on attempt 1: cancelled
+    3 jobs: 1 committed, 1 aborted, 1 refused
+
+    """
+  with_tool(() => {
+    expect run_command("run --attempts 2", input: input) == CommandResult { stdout }
+  })
+}
+
+test "a cancellation has to name one job, which has come in by then" with scenarios {
+  (input, message) = each(
+    ("0s job ring gold invoicing\n1s cancel rnig\n", "line 2: no job has this name"),
+    ("0s job ring gold invoicing\n1s cancel\n", "line 2: expected TIME cancel NAME"),
+    (
+      "0s job chain gold\n1s job ring gold invoicing\n500ms cancel ring\n",
+      "line 3: this would happen before the job comes in",
+    ),
+  )
+  with_tool(() => {
+    expect run_command("run", input: input)
+      == CommandResult { exit_code: 2, stderr: "holdout: {message}\n" }
+  })
+}

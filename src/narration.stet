@@ -8,6 +8,7 @@ pub fn line(at: Duration, observation: Observation) -> Text {
   description: Text = match observation {
     :submitted(attempt) => "{describe_attempt(attempt)} is submitted"
     :refused(job, refusal) => describe_refusal(job, refusal)
+    :asked_to_cancel(job) => "coordinator is asked to cancel {job}"
     :crashed(node) => "{node.label()} crashes"
     :restarted(node) => "{node.label()} restarts"
     :faulted(message, fault) => "{describe_message(message)} ({describe_fault(fault)})"

@@ -20,6 +20,8 @@ type Office {
   declines: List<(JobName, System)> = [],
   faults: List<(Link, Fault)> = [],
   new_jobs: List<(JobName, List<System>)> = [],
+  cancels_waiting: List<JobName> = [],
+  cancels_taken: List<JobName> = [],
   pending: List<(Duration, Pending)> = [],
   trace: Trace = [],
 }
@@ -57,6 +59,10 @@ fn Office.perform(edit self, action: Action) {
   match action {
     :job(job, systems) => @new_jobs.push((job, systems))
     :decline(job, system) => @declines.push((job, system))
+    :cancel(job) => {
+      @cancels_waiting.push(job)
+      for request in @take_cancels() { @send(request) }
+    }
     :fault(link, fault) => @faults.push((link, fault))
     :noise(_) => panic("the plain simulator has no noise")
     :crash(node) => @stop(node)
@@ -65,6 +71,7 @@ fn Office.perform(edit self, action: Action) {
       @down.retain(other => other != node)
       @note(:restarted(node))
       if node is :coordinator {
+        _ = @take_cancels()
         for attempt in @cluster.coordinator.open_attempts() { @ask_again(attempt, @now, 0) }
       }
     }
@@ -80,10 +87,22 @@ fn Office.stop(edit self, node: Node) {
   }
 }
 
+fn Office.take_cancels(edit self) -> List<Message> {
+  var requests = List<Message>()
+  while not @down.has(:coordinator) and not @cancels_waiting.is_empty() {
+    job = @cancels_waiting.remove(0)
+    @note(:asked_to_cancel(job))
+    @cancels_taken.push(job)
+    requests.append(@cluster.cancel(job))
+  }
+
+  requests
+}
+
 fn Office.submit_new_jobs(edit self) {
   while not @down.has(:coordinator) and not @new_jobs.is_empty() {
     (job, systems) = @new_jobs.remove(0)
-    requests = @cluster.submit(job, systems) catch refusal {
+    requests = @cluster.submit(job, systems, @cancels_taken.has(job)) catch refusal {
       @note(:refused(job, refusal))
       continue
     }
@@ -135,6 +154,7 @@ fn Office.arrive(edit self, message: Message) {
   is_tried_again = was_open
     and @cluster.outcome(attempt) == :abort
     and @cluster.marker(attempt) is not some(:abort(:declined(_)))
+    and not @cancels_taken.has(attempt.job)
     and attempt.number != @max_attempts
   if is_tried_again {
     @begin(Attempt { ..attempt, number: attempt.number + 1 }, answers)

@@ -13,6 +13,7 @@ pub type Node = coordinator | system(System)
 pub type Action =
   | job(JobName, List<System>)
   | decline(JobName, System)
+  | cancel(JobName)
   | crash(Node)
   | restart(Node)
   | fault(Link, Fault)
@@ -24,9 +25,10 @@ pub table Problem | message: LogLine {
   not_utf8        | "the line isn't UTF-8"
   bad_line_end    | "a line has to end with LF or CR LF"
   bad_time        | "expected a length of time, such as 25ms or 2s"
-  bad_action      | "expected job, decline, crash, restart, lose, delay, repeat or noise"
+  bad_action      | "expected job, decline, cancel, crash, restart, lose, delay, repeat or noise"
   bad_job         | "expected TIME job NAME SYSTEM..."
   bad_decline     | "expected TIME decline NAME SYSTEM"
+  bad_cancel      | "expected TIME cancel NAME"
   bad_crash       | "expected TIME crash|restart NODE"
   bad_lose        | "expected TIME lose to|from SYSTEM"
   bad_delay       | "expected TIME delay|repeat to|from SYSTEM TIME"
@@ -37,9 +39,13 @@ pub table Problem | message: LogLine {
   unknown_node    | "the nodes are coordinator, gold, workshop, invoicing and hallmarks"
   repeated_job    | "another job has this name"
   stray_decline   | "no job has this name and this system"
+  stray_cancel    | "no job has this name"
+  early_cancel    | "this would happen before the job comes in"
 }
 
 pub data Mistake { line_number: Int, problem: Problem }
+
+type JobLine { at: Duration, line_number: Int, systems: List<System> }
 
 pub fn parse(source: [u8]) -> List<Line> {
   // Each line that brings in a job is in the script, with its whole name and all of its systems.
@@ -51,7 +57,7 @@ pub fn parse(source: [u8]) -> List<Line> {
     }
   }
 
-  var lines = Map<Int, Line>(), jobs = Map<JobName, List<System>>()
+  var lines = Map<Int, Line>(), jobs = Map<JobName, JobLine>()
   for index, bytes in source.split('\n').list() {
     invariant every done, earlier in source.split('\n').list()[..index] {
       if earlier.utf8() is some(text) and is_job(words_before_comment(text)) {
@@ -67,7 +73,8 @@ pub fn parse(source: [u8]) -> List<Line> {
     if words.all(word => word.is_blank()) { continue }  // Even if it has zero-width characters.
 
     line = parse_line(words) catch problem { fail Mistake { line_number, problem } }
-    if line.action is :job(name, systems) and jobs.put(name, systems) is not none {
+    if line.action is :job(name, systems)
+        and jobs.put(name, JobLine { at: line.at, line_number, systems }) is not none {
       fail Mistake { line_number, problem: :repeated_job }
     }
 
@@ -75,13 +82,23 @@ pub fn parse(source: [u8]) -> List<Line> {
   }
 
   for line_number, line in lines {
-    :decline(name, system) = line.action else continue
-    if not (jobs.get(name) is some(systems) and systems.has(system)) {
-      fail Mistake { line_number, problem: :stray_decline }
-    }
+    check_named_job(line, line_number, jobs) catch problem { fail Mistake { line_number, problem } }
   }
 
   lines.values()
+}
+
+fn check_named_job(line: Line, line_number: Int, jobs: Map<JobName, JobLine>) {
+  match line.action {
+    :decline(name, system) => if not (jobs.get(name) is some(job) and job.systems.has(system)) {
+      fail Problem.stray_decline
+    }
+    :cancel(name) => {
+      job = jobs.get(name) else fail Problem.stray_cancel
+      if (line.at, line_number) < (job.at, job.line_number) { fail Problem.early_cancel }
+    }
+    else => {}
+  }
 }
 
 // An editor may show a new line after any of these, which a comment would otherwise swallow.
@@ -123,6 +140,7 @@ fn parse_action(words: [Str]) -> Action {
   match words {
     ["job", name, ..] => :job(parse_name(name), words[2..].map(parse_system))
     ["decline", name, system] => :decline(parse_name(name), parse_system(system))
+    ["cancel", name] => :cancel(parse_name(name))
     ["crash", node] => :crash(parse_node(node))
     ["restart", node] => :restart(parse_node(node))
     ["lose", direction, system] => :fault(parse_link(direction, system), :lose)
@@ -133,6 +151,7 @@ fn parse_action(words: [Str]) -> Action {
     ["noise", percent] => :noise(parse_percent(percent) else fail Problem.bad_noise)
     ["job"] => fail Problem.bad_job
     ["decline", ..] => fail Problem.bad_decline
+    ["cancel", ..] => fail Problem.bad_cancel
     ["crash" | "restart", ..] => fail Problem.bad_crash
     ["lose", ..] => fail Problem.bad_lose
     ["delay" | "repeat", ..] => fail Problem.bad_delay
@@ -183,6 +202,7 @@ fn format_action(action: Action) -> Text {
   match action {
     :job(name, systems) => "job {name}" + systems.map(system => " {system.name}").join("")
     :decline(name, system) => "decline {name} {system.name}"
+    :cancel(name) => "cancel {name}"
     :crash(node) => "crash {node.label()}"
     :restart(node) => "restart {node.label()}"
     :fault(link, :lose) => "lose {format_link(link)}"

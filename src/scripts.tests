@@ -3,6 +3,7 @@ const every_action = """
   0s decline ring workshop
   25ms crash coordinator
   1.5s restart gold
+  2s cancel ring
   2s lose to gold
   2s delay from invoicing 300ms
   2s repeat to hallmarks 1s
@@ -17,6 +18,7 @@ test "every action is read, and written back as it was" {
     Line { at: 0s, action: :decline("ring", :workshop) },
     Line { at: 25ms, action: :crash(:coordinator) },
     Line { at: 1500ms, action: :restart(:system(:gold)) },
+    Line { at: 2s, action: :cancel("ring") },
     Line { at: 2s, action: :fault(:to(:gold), :lose) },
     Line { at: 2s, action: :fault(:from(:invoicing), :delay(300ms)) },
     Line { at: 2s, action: :fault(:to(:hallmarks), :repeat(1s)) },
@@ -155,4 +157,11 @@ test problem_in {
   "0s job ring gold\n0s decline ring workshop" => :stray_decline
   "0s decline ring gold"                       => :stray_decline
   "0s decline ring gold\n0s job ring gold"     => none
+  "0s job ring gold\n0s cancel"                => :bad_cancel
+  "0s job ring gold\n0s cancel ring ring"      => :bad_cancel
+  "0s job ring gold\n0s cancel Ring"           => :stray_cancel
+  "1s job ring gold\n999ms cancel ring"        => :early_cancel
+  "1s cancel ring\n1s job ring gold"           => :early_cancel
+  "1s job ring gold\n1s cancel ring"           => none
+  "2s cancel ring\n1s job ring gold"           => none
 }

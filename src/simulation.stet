@@ -13,6 +13,7 @@ const shortest_retry_wait = 100ms
 pub type Observation =
   | submitted(Attempt)
   | refused(JobName, Refusal)
+  | asked_to_cancel(JobName)
   | crashed(Node)
   | restarted(Node)
   | faulted(Message, Fault)
@@ -36,6 +37,7 @@ type Simulation {
   incarnation: Int = 0,  // how many times the coordinator has crashed
   unwilling: Set<(JobName, System)> = Set(),
   inbox: Deque<(JobName, List<System>)> = Deque(),  // jobs that wait for the coordinator to be up
+  cancellations: List<JobName> = [],                // these wait for it too
   refusals: Map<JobName, Refusal> = Map(),
   news_due: Int = 0,  // how many of the agenda's events are news
   observations: Deque<Observation> = Deque(),
@@ -152,7 +154,12 @@ fn Simulation.perform(edit self, action: Action) {
   match action {
     :job(name, systems) => {
       @inbox.push_back((name, systems))
-      if not @down.has(:coordinator) { @submit_inbox() }
+      if not @down.has(:coordinator) { @submit_inbox(Set()) }
+    }
+    :cancel(job) => if @down.has(:coordinator) {
+      @cancellations.push(job)
+    } else {
+      @send(@cancel(job))
     }
     :decline(job, system) => @unwilling.add((job, system))
     :crash(node) => @crash(node)
@@ -162,9 +169,9 @@ fn Simulation.perform(edit self, action: Action) {
   }
 }
 
-fn Simulation.submit_inbox(edit self) {
+fn Simulation.submit_inbox(edit self, cancelled: Set<JobName>) {
   while @inbox.pop_front() is some((job, systems)) {
-    requests = @cluster.submit(job, systems) catch refusal {
+    requests = @cluster.submit(job, systems, cancelled.has(job)) catch refusal {
       @refusals[job] = refusal
       @observations.push_back(:refused(job, refusal))
       continue
@@ -178,6 +185,12 @@ fn Simulation.launch(edit self, attempt: Attempt, requests: [Message]) {
   @observations.push_back(:submitted(attempt))
   @send(requests)
   @set_timer(attempt, 0s)
+}
+
+// Returns the requests to send.
+fn Simulation.cancel(edit self, job: Str) -> List<Message> {
+  @observations.push_back(:asked_to_cancel(job))
+  @cluster.cancel(job)
 }
 
 fn Simulation.crash(edit self, node: Node) {
@@ -195,8 +208,10 @@ fn Simulation.restart(edit self, node: Node) {
   @down.swap_remove(node)
   @observations.push_back(:restarted(node))
   if node is :coordinator {
+    cancelled = replace(edit @cancellations, [])
+    for job in cancelled { _ = @cancel(job) }  // Recovery is about to send the same blocks.
     for attempt in @cluster.coordinator.open_attempts() { @retry(attempt, 0s) }
-    @submit_inbox()
+    @submit_inbox(Set.of(cancelled))
   }
 }
 
