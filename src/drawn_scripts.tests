@@ -12,6 +12,7 @@ pub type FewSystems = List<System> where it.size <= 3
 pub type DrawnAction =
   | job(FewSystems)
   | decline_latest_job(System)
+  | cancel_latest_job
   | crash(Node)
   | restart(Node)
   | lose(Link)
@@ -22,11 +23,13 @@ pub data DrawnLine { ticks: u8, action: DrawnAction }
 
 pub fn script_of(drawn: [DrawnLine]) -> List<Line> {
   var script: List<Line> = [Line { at: 0s, action: :job("job1", [:gold, :workshop, :invoicing]) }]
+  var latest_job_at = 0s
   for line in drawn {
     job_count = script.count(earlier => earlier.action is :job(_, _))
     action: Action = match line.action {
       :job(systems) => :job("job{job_count + 1}", systems)
       :decline_latest_job(system) => :decline("job{job_count}", system)
+      :cancel_latest_job => :cancel("job{job_count}")
       :crash(node) => :crash(node)
       :restart(node) => :restart(node)
       :lose(link) => :fault(link, :lose)
@@ -34,7 +37,10 @@ pub fn script_of(drawn: [DrawnLine]) -> List<Line> {
       :repeat(link, ticks) => :fault(link, :repeat(tick * Int(ticks)))
     }
 
-    script.push(Line { at: tick * Int(line.ticks), action })
+    // A script that cancels a job before it comes in is invalid.
+    at = tick * Int(line.ticks) + if action is :cancel(_) { latest_job_at } else { 0s }
+    if action is :job(_, _) { latest_job_at = at }
+    script.push(Line { at, action })
   }
 
   script

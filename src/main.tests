@@ -764,3 +764,64 @@ test "a cancellation has to name one job, which has come in by then" with scenar
       == CommandResult { exit_code: 2, stderr: "holdout: {message}\n" }
   })
 }
+
+test "a restart takes each waiting cancellation before it sends anything" with scenarios {
+  input = """
+    0ms job ring gold invoicing
+    15ms crash coordinator
+    20ms job chain gold invoicing
+    30ms cancel chain
+    40ms cancel ring
+    50ms cancel chain
+    50ms lose to invoicing
+    1s restart coordinator
+    """
+  stdout = """
+         0s  ring is submitted
+       10ms  coordinator -> gold       ring: prepare
+       15ms  coordinator crashes
+       20ms  coordinator <- gold       ring: promised (receiver is down)
+         1s  coordinator restarts
+         1s  coordinator is asked to cancel chain
+         1s  coordinator is asked to cancel ring
+         1s  coordinator is asked to cancel chain
+         1s  coordinator -> invoicing  ring: block late attempts (lost)
+         1s  chain is submitted
+      1.01s  coordinator -> invoicing  chain: block late attempts
+      1.02s  coordinator <- invoicing  chain: the marker says abort
+      1.03s  coordinator -> gold       chain: abort
+      1.04s  coordinator <- gold       chain: finished
+      1.11s  coordinator -> invoicing  ring: block late attempts
+      1.12s  coordinator <- invoicing  ring: the marker says abort
+      1.13s  coordinator -> gold       ring: abort
+      1.14s  coordinator <- gold       ring: finished
+
+    job    outcome  attempts  marker              gold     workshop  invoicing  hallmarks
+    ring   aborted  1         abort in invoicing  aborted  -         aborted    -
+    chain  aborted  1         abort in invoicing  aborted  -         aborted    -
+
+    ring aborted on attempt 1: cancelled
+    chain aborted on attempt 1: cancelled
+    2 jobs: 2 aborted
+
+    """
+  with_tool(() => {
+    expect run_command("run --attempts 3 --trace", input: input) == CommandResult { stdout }
+  })
+}
+
+test "a cancellation changes nothing while the coordinator stays down" with scenarios {
+  input = """
+    0s crash workshop
+    0s job ring gold workshop invoicing
+    2s crash coordinator
+    3s job chain gold invoicing
+
+    """
+  with_tool(() => {
+    command = "run --attempts 3 --trace"
+    ran = run_command(command, input: input + "4s cancel ring\n4s cancel chain\n")
+    expect ran == run_command(command, input: input)
+    expect ran.stdout.lines().last() == "2 jobs: 1 retrying, 1 not started"
+  })
+}

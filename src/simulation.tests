@@ -105,6 +105,30 @@ test "a dead holdout's last reply still finishes the job, if the next request is
   expect_outcome("0s delay from invoicing 1h\n35ms crash invoicing\n40ms lose to gold", :commit)
 }
 
+test "a cancellation aborts a job exactly when its invoice hasn't been sent" {
+  cancel_ms = each(1..70)
+  crash = each("", "{cancel_ms + 1}ms restart coordinator")
+  expect_outcome(
+    "{cancel_ms}ms cancel ring\n{crash}",
+    if cancel_ms > 20 { :commit } else { :abort },
+  )
+}
+
+test "a late invoice commits a cancelled job exactly when it beats the block" {
+  // In each of these, the first block to get through arrives at 110ms.
+  cancel = each(
+    "100ms cancel ring",
+    "25ms crash coordinator\n50ms cancel ring\n100ms restart coordinator",
+    "50ms lose to invoicing\n50ms cancel ring\n100ms restart coordinator",
+    "95ms restart coordinator\n100ms cancel ring",
+  )
+  arrival_ms = each(100..140)
+  expect_outcome(
+    "0s delay to invoicing {arrival_ms - 30}ms\n{cancel}",
+    if arrival_ms <= 110 { :commit } else { :abort },
+  )
+}
+
 test "a noise line replaces the one before it" {
   script = scripts.parse("0s noise 100%\n1s noise 0%\n1s job ring gold workshop invoicing")
   _ = run(script, 1, (_, observation) => { expect observation is not :faulted(_, _) })
@@ -374,7 +398,9 @@ fn check_reason(reason: Reason, attempt: Attempt, plan: Plan, script: [Line], tr
       expect since.any(((_, observation)) => observation == :crashed(:coordinator))
       expect senders(since, attempt, :no_marker).has(plan.keeper)
     }
-    :cancelled => panic("no script cancels a job")
+    :cancelled => {
+      expect trace.any(((_, observation)) => observation == :asked_to_cancel(attempt.job))
+    }
   }
 }
 
@@ -403,4 +429,76 @@ test "on a bad day, each job commits once, is declined or has all its attempts, 
       is_over = marker is :commit | :abort(:declined(_)) or number == max_attempts
     }
   }
+}
+
+// Judges a job that was cancelled, on a day when every node comes back, by the trace and the
+// records.
+fn check_cancelled(job: Str, cluster: Cluster, script: [Line], trace: Trace) {
+  taken = trace.find_where(((_, seen)) => seen == :asked_to_cancel(job))
+    else panic("the cancellation was lost")
+  begun = trace[..taken].count(((_, seen)) => seen is :submitted(attempt) and attempt.job == job)
+  last = Attempt { job, number: if begun == 0 { 1 } else { begun } }
+  expect cluster.coordinator.latest_attempt(job) == last
+  expect cluster.outcome(last) is not none
+
+  for number in 1..=last.number {
+    expect System.all.all(
+      system => cluster.record(Attempt { job, number }, system).work is not :prepared
+    )
+  }
+
+  plan = cluster.plan(last) else panic("the job was never started")
+  if cluster.marker(last) is some(:abort(reason)) {
+    check_reason(reason, last, plan, script, trace)
+  }
+
+  if begun == 0 {
+    expect cluster.marker(last) == :abort(:cancelled)
+    expect not trace.any(((_, seen)) => {
+      :delivered(message) | :missed(message) | :faulted(message, _) = seen else return false
+      message.attempt == last and message.body is :request(:prepare | :commit_now)
+    })
+  }
+}
+
+test "on a bad day, a cancelled job finishes, holds no promise and is never tried again" (
+  seed: Int,
+  noise: Percent,
+  waits: [u8; 10],
+) {
+  day = generator.generate(seed, 10) + [Line { at: 0s, action: :noise(noise) }]
+  wait_unit = each(1ms, 20ms)
+  var script = copy day
+  for index, line in day.filter(line => line.action is :job(_, _)) {
+    script.push(Line {
+      at: line.at + wait_unit * Int(waits[index]),
+      action: :cancel("job{index + 1}"),
+    })
+  }
+
+  var trace: Trace = []
+  ending = run(script, seed, (at, observation) => trace.push((at, observation)), 3)
+  expect trace.count(((_, seen)) => seen is :asked_to_cancel(_)) == 10
+  for job in ending.jobs.filter(name => not ending.refusals.has(name)) {
+    check_cancelled(job, ending.cluster, script, trace)
+  }
+}
+
+test "a cancellation at any moment around the next attempt's start makes the open one the last" {
+  // The first attempt is closed at 75ms, unless there's a second crash.
+  cancel_ms = each(10..95)
+  crash = each("", "{cancel_ms - 1}ms crash coordinator", "{cancel_ms + 1}ms crash coordinator")
+  script = scripts.parse("""
+    0s job ring gold workshop invoicing
+    {cancel_ms}ms cancel ring
+    15ms restart coordinator
+    {crash}
+    1s restart coordinator
+    """)
+  compare_with_plain(script, 3)
+
+  var trace: Trace = []
+  cluster = run(script, 1, (at, observation) => trace.push((at, observation)), 3).cluster
+  check_cancelled("ring", cluster, script, trace)
+  expect cluster.outcome(cluster.coordinator.latest_attempt("ring")) == :abort
 }

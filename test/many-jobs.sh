@@ -25,3 +25,18 @@ echo "$committed committed and $aborted aborted, in $attempts attempts"
 test $((committed + aborted + refused)) = 100000
 test "$aborted" = "$(grep -c ': declined by ' out)"
 test $((attempts - committed)) = "$(grep -c ' aborted on attempt ' out)"
+
+# Cancelling each job as it comes in, or twice while it waits, aborts all that aren't refused.
+awk '{ print } $2 == "job" { print $1, "cancel", $3 }' script > at-once
+{
+  printf '0s crash coordinator\n30d restart coordinator\n'
+  grep -E ' (job|cancel) ' at-once
+  grep ' cancel ' at-once
+} > waiting
+
+for cancelled in at-once waiting; do
+  "$PROGRAM" run --attempts 100 "$cancelled" > out
+  aborted=$(grep -cE '^job[0-9]+ +aborted +1 +abort in [a-z]+( +(aborted|-)){4}$' out)
+  test $((aborted + refused)) = 100000
+  test "$aborted" = "$(grep -c ' aborted on attempt 1: cancelled$' out)"
+done
