@@ -19,6 +19,12 @@ pub type Cluster {
   claim every attempt: Attempt {
     is_sound(@coordinator.progress(attempt), records_of(@participants, attempt))
   }
+  // What the coordinator would believe after a crash is true too.
+  claim every attempt: Attempt {
+    if @coordinator.progress(attempt) is some(progress) {
+      is_founded(@coordinator.recovery(attempt), progress.plan, records_of(@participants, attempt))
+    }
+  }
   // Every message that was ever sent is still safe to deliver.
   claim every message in @sent {
     @coordinator.progress(message.attempt) is some(progress)
@@ -29,7 +35,31 @@ pub type Cluster {
         records_of(@participants, message.attempt),
       )
   }
+  // Nothing is put down to a cancellation unless there was one.
+  claim every attempt: Attempt {
+    if @marker(attempt) == :abort(:cancelled)
+        or @coordinator.progress(attempt)?.phase == :blocking(:cancelled) {
+      @coordinator.is_cancelled(attempt)
+    }
+  }
+  claim every message in @sent {
+    if message.body is :request(:block(:cancelled)) { @coordinator.is_cancelled(message.attempt) }
+  }
   claim every method { @coordinator.max_attempts == old @coordinator.max_attempts }
+  // A cancelled attempt stays cancelled, and from then on nobody is asked to prepare or invoice it.
+  claim every method {
+    every attempt: Attempt {
+      if (old self).coordinator.is_cancelled(attempt) { @coordinator.is_cancelled(attempt) }
+    }
+  }
+  claim every method {
+    every message in @sent {
+      if @coordinator.is_cancelled(message.attempt)
+          and message.body is :request(:prepare | :commit_now) {
+        (old self).sent.has(message)
+      }
+    }
+  }
   // A marker, a commit and an abort are never undone, a system never takes back its verdict, and an
   // attempt keeps its plan.
   claim every method {
@@ -87,6 +117,15 @@ pub fn Cluster.submit(
     if (old self).is_on_course(other) { @is_on_course(other) }
   }
 
+  // One that was cancelled while it waited asks only for a block.
+  claim if succeeds {
+    @coordinator.is_cancelled(Attempt.first(job)) == is_cancelled
+  }
+
+  claim if succeeds and is_cancelled {
+    every request in result { request.body is :request(:block(:cancelled)) }
+  }
+
   requests = @coordinator.submit(job, systems, is_cancelled)
   @sent.extend(requests)
   requests
@@ -116,6 +155,11 @@ pub fn Cluster.deliver(edit self, message: Message, is_willing: Bool) -> List<Me
       and @marker(message.attempt) is some(:abort(:declined(decliner))) {
     (old self).record(message.attempt, decliner).work is :declined
       or (decliner == message.system and not is_willing)
+  }
+
+  // Only its invoice commits an attempt, so one that's cancelled before that's sent never commits.
+  claim if (old self).marker(message.attempt) is none and @marker(message.attempt) == :commit {
+    message.body is :request(:commit_now)
   }
 
   // Every request is answered, and no message sets an attempt back, however late it is.
@@ -176,6 +220,25 @@ pub fn Cluster.time_out(edit self, attempt: Attempt, waited: Duration) -> List<M
 }
 
 pub fn Cluster.cancel(edit self, job: Str) -> List<Message> {
+  // The job's latest attempt is its last. If that's closed, or there's none, nothing changes.
+  spec latest = (old self).coordinator.latest_attempt(job)
+  claim if (old self).plan(latest) is not none { @is_last(latest) }
+  claim if (old self).plan(latest) is none
+      or (old self).outcome(latest) is not none
+      or (old self).coordinator.is_cancelled(latest) {
+    self == old self and result.is_empty()
+  } else {
+    @coordinator.is_cancelled(latest)
+  }
+
+  // It sends no invoice, sets no attempt back and spoils no other.
+  claim every request in result { request.body is :request(:block(_) | :finish(_)) }
+  claim every other: Attempt { @answers_needed(other) <= (old self).answers_needed(other) }
+  claim every other: Attempt {
+    if (old self).is_on_course(other) and other != latest { @is_on_course(other) }
+  }
+
+  proof a_job_ends_only_on_its_last_attempt(self, job)
   requests = @coordinator.cancel(job)
   @sent.extend(requests)
   requests

@@ -37,7 +37,20 @@ pub type Coordinator {
       if attempt.is_just_before(next) and @calls_for_retry(attempt) { @progress(next) is not none }
     }
   }
+  // A cancelled attempt is blocked, for the saved reason, until its marker is known.
+  claim every attempt: Attempt {
+    if @cancelled.get(attempt) is some(reason) {
+      @progress(attempt) is some(now)
+        and (now.phase == :blocking(reason) or now.phase.marker() is not none)
+    }
+  }
   claim every method { @max_attempts == old @max_attempts }
+  // A cancellation is never lost, and nor is its reason.
+  claim every method {
+    every attempt: Attempt {
+      if (old self).is_cancelled(attempt) { @recovery(attempt) == (old self).recovery(attempt) }
+    }
+  }
   // Once it has stopped trying to commit an attempt, it never goes back to it.
   claim every method {
     every attempt: Attempt {
@@ -130,9 +143,7 @@ pub fn Coordinator.submit(
   }
 
   claim if succeeds { @calls_for(first, result) }
-  claim every other: Attempt {
-    other == first or @progress(other) == (old self).progress(other)
-  }
+  claim every other: Attempt { other == first or @has_left_alone(other, old self) }
 
   plan = Plan.for_systems(systems)
   attempt = Attempt.first(job)
@@ -210,6 +221,21 @@ pub fn Coordinator.time_out(edit self, attempt: Attempt, waited: Duration) -> Li
 
 // Makes the job's open attempt its last, and returns the block to send if that's new.
 pub fn Coordinator.cancel(edit self, job: Str) -> List<Message> {
+  spec latest = (old self).latest_attempt(job)
+  claim if (old self).progress(latest) is some(was)
+      and was.phase is not :done(_)
+      and not (old self).is_cancelled(latest) {
+    @progress(latest) == Progress { ..was, phase: was.phase.after_cancelling() }
+      and @recovery(latest)
+        == if was.phase is :blocking(_) { was.phase } else { :blocking(:cancelled) }
+      and (was.phase.after_cancelling() == was.phase or @leaves_nobody_out(latest, result))
+  } else {
+    identical(self, old self) and result.is_empty()
+  }
+
+  claim @calls_for(latest, result)
+  claim every other: Attempt { other == latest or @has_left_alone(other, old self) }
+
   attempt = @latest_attempt(job)
   Progress { phase, .. } = @progress(attempt) else return []
   if phase is :done(_) or @is_cancelled(attempt) { return [] }
@@ -224,11 +250,18 @@ pub fn Coordinator.crash(edit self) {
   // Recovery never sends an invoice again.
   claim every attempt: Attempt { not @may_send_invoice(attempt) }
 
-  // A closed attempt stays closed. For any other, it knows nothing until it has searched for the
-  // marker.
+  // A closed attempt stays closed, and a cancelled one is blocked again. For any other, it knows
+  // nothing until it has searched for the marker.
   claim every attempt: Attempt {
     if (old self).progress(attempt) is some(was) {
-      @progress(attempt)?.phase == if was.phase is :done(_) { was.phase } else { :searching }
+      @progress(attempt)?.phase
+        == if was.phase is :done(_) {
+          was.phase
+        } else if @cancelled.get(attempt) is some(reason) {
+          :blocking(reason)
+        } else {
+          :searching
+        }
     }
   }
 
@@ -267,6 +300,10 @@ pub spec fn Coordinator.calls_for_retry(self, attempt: Attempt) -> Bool {
     and not marker.ends_job()
     and not @is_cancelled(attempt)
     and attempt.number < @max_attempts
+}
+
+pub spec fn Coordinator.has_left_alone(self, attempt: Attempt, before: Coordinator) -> Bool {
+  @progress(attempt) == before.progress(attempt) and @recovery(attempt) == before.recovery(attempt)
 }
 
 // Each of these messages is a request that the attempt's phase calls for.

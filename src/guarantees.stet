@@ -100,11 +100,36 @@ pub proof fn no_job_is_done_twice(
 pub proof fn a_last_attempt_stays_last(cluster: Cluster, last: Attempt, later: Attempt) {
   require last.is_before(later)
 
-  // A marker and the limit never change, so neither does this.
-  claim if cluster.marker(last) is some(:commit | :abort(:declined(_)))
-      or last.number == cluster.coordinator.max_attempts {
-    cluster.plan(later) is none
+  // A marker, a cancellation and the limit never change, so neither does this.
+  claim if cluster.is_last(last) { cluster.plan(later) is none }
+}
+
+pub proof fn a_job_ends_only_on_its_last_attempt(cluster: Cluster, job: Str) {
+  spec latest = cluster.coordinator.latest_attempt(job)
+  claim if cluster.outcome(latest) is not none { cluster.is_last(latest) }
+
+  if latest.number < cluster.coordinator.max_attempts {
+    prove cluster.plan(Attempt { job, number: latest.number + 1 }) is none
+    prove not cluster.coordinator.calls_for_retry(latest)
   }
+}
+
+pub proof fn a_cancelled_job_is_released(
+  cluster: Cluster,
+  last: Attempt,
+  other: Attempt,
+  system: System,
+) {
+  require cluster.coordinator.is_cancelled(last), other.job == last.job
+
+  // Once the cancelled attempt is closed, no system holds a promise for any of the job's attempts.
+  claim if cluster.outcome(last) is not none { cluster.record(other, system).work is not :prepared }
+}
+
+pub spec fn Cluster.is_last(self, attempt: Attempt) -> Bool {
+  @marker(attempt) is some(:commit | :abort(:declined(_)))
+    or @coordinator.is_cancelled(attempt)
+    or attempt.number == @coordinator.max_attempts
 }
 
 // Nothing has been saved, sent or decided that leads to this attempt's abort.

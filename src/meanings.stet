@@ -4,8 +4,9 @@ part of report
 
 spec fn is_true_status(label: Str, cluster: Cluster, attempt: Attempt) -> Bool {
   marker = cluster.marker(attempt)
-  is_last =
-    marker is some(:abort(:declined(_))) or attempt.number == cluster.coordinator.max_attempts
+  is_last = marker is some(:abort(:declined(_)))
+    or cluster.coordinator.is_cancelled(attempt)
+    or attempt.number == cluster.coordinator.max_attempts
   every system: System {
     record = cluster.record(attempt, system)
     is_outsider = not cluster.involves(attempt, system)

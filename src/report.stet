@@ -2,7 +2,7 @@
 part meanings
 
 import unicode
-import ./cluster { Cluster }
+import ./cluster { Cluster, a_job_ends_only_on_its_last_attempt }
 import ./messages { Attempt, Reason }
 import ./participant { Record }
 import ./plans { Refusal, System }
@@ -97,6 +97,7 @@ fn describe_reason(reason: Reason) -> Text {
 fn status_of(ending: Ending, job: Str) -> Status {
   claim is_true_status(result.label, ending.cluster, ending.cluster.coordinator.latest_attempt(job))
 
+  proof a_job_ends_only_on_its_last_attempt(ending.cluster, job)
   coordinator = ending.cluster.coordinator
   attempt = coordinator.latest_attempt(job)
   if ending.cluster.plan(attempt) is none {
