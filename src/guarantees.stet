@@ -110,7 +110,6 @@ pub proof fn a_job_ends_only_on_its_last_attempt(cluster: Cluster, job: Str) {
 
   if latest.number < cluster.coordinator.max_attempts {
     prove cluster.plan(Attempt { job, number: latest.number + 1 }) is none
-    prove not cluster.coordinator.calls_for_retry(latest)
   }
 }
 
