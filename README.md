@@ -41,6 +41,7 @@ A script has a line for each thing that happens. A message takes 10ms.
 |-|-|
 | `0s job ring gold workshop invoicing` | A job named ring comes in, for these systems. |
 | `0s decline ring gold` | From now on gold turns the job down, unless it has already agreed. |
+| `2s cancel ring` | The customer calls the job off. See [Cancelling a job](#cancelling-a-job). |
 | `25ms crash coordinator` | The coordinator or a system goes down. It keeps only what it has saved. |
 | `1s restart coordinator` | It comes back. If it was running, it crashes first. |
 | `0s lose to gold` | The next message `to` or `from` this system is lost. |
@@ -88,29 +89,53 @@ An abort marker is saved with one of these reasons:
 | `declined by gold` | The system that keeps the marker declined, or this was the first decline that the coordinator heard while preparing. | No |
 | `timed out waiting for gold and workshop` | The coordinator gave up while it was waiting for these systems. | Yes |
 | `the coordinator crashed` | The search after a restart found no marker. | Yes |
+| `cancelled` | The customer called the job off. | No |
 
 The next attempt begins once the coordinator has heard from all of the job's systems that the last one
-is aborted, unless the job has had N. Until then the job is `retrying` and not `aborting`, so don't
-enter it again by hand. That's unfinished, so the exit code is 1.
+is aborted, unless the job has had N or is cancelled. Until then the job is `retrying` and not
+`aborting`, so don't enter it again by hand. That's unfinished, so the exit code is 1.
 
 A job's row shows its latest attempt, and `attempts` is how many were begun, so 0 if it's refused or not
 started. In the trace, an attempt after the first goes by a name such as `brooch (attempt 2)`.
+
+## Cancelling a job
+
+On a line such as `2s cancel ring`, the coordinator saves the cancellation and blocks the job at once.
+The job ends as `aborted`, its promises are released, and it gets no further attempt, so one that was
+`retrying` becomes `aborting`. The reason is `cancelled`, even after a crash, unless the attempt was
+already being aborted for another. The trace shows `coordinator is asked to cancel ring`.
+
+**A cancellation can come too late.** If the invoice is saved before the block reaches its system, the
+job commits everywhere, even though it hadn't finished. So check the job's row.
+
+- Cancelling a job that has finished or is refused, or cancelling twice, changes nothing.
+- While the coordinator is down, a cancellation waits. It takes effect at the restart, before anything
+  is sent for that job. A job that was itself waiting is then refused as usual, or has one attempt, for
+  which no system is asked to prepare or commit.
+- A `cancel` makes the script invalid unless it names exactly one job, and happens after that job's line.
 
 ## What's proved
 
 ### Of the nodes
 
 These hold of the nodes' own code, for any number of jobs and any limit on attempts, however messages
-are lost, delayed, reordered or repeated, and whenever the coordinator crashes or times out.
+are lost, delayed, reordered or repeated, and whenever the coordinator crashes, times out or takes a
+cancellation.
 
 Of each job:
 
 - No job is done twice. At most one of its attempts ever commits, in any system, and no two of them
   hold promises at once.
 - The next attempt begins, with the same systems, exactly when the coordinator closes an aborted one
-  whose marker doesn't say `declined`, and the limit allows it. No crash loses it or resets the count.
+  that wasn't cancelled and whose marker doesn't say `declined`, and the limit allows it. No crash loses
+  it or resets the count.
 - No job can get stuck. Whatever has happened, once its requests are answered and the coordinator stays
-  up, an accepted job commits, or is declined, or has had exactly as many attempts as are allowed.
+  up, an accepted job commits, or is declined or cancelled, or has had exactly as many attempts as are
+  allowed.
+- Once the coordinator has taken a cancellation, the job is never tried again, whatever crashes. The
+  coordinator asks nobody to prepare or invoice it, so it can commit only by an invoice already sent.
+- A cancelled job's attempt is closed like any other, and then no system holds a promise for the job.
+- Cancelling changes nothing if the job is closed, already cancelled or was never accepted.
 - A message changes nothing in another attempt, except that it may begin the next.
 - A job is refused exactly when it has both holdouts or no system, and then no node changes and
   nothing is sent.
@@ -124,16 +149,19 @@ Of each attempt:
   the commit marker itself.
 - Nothing is aborted until an abort marker exists, and from then on its invoice can't be saved.
 - A marker, its reason, a commit and an abort are never undone.
-- A marker says `declined by` only a system that was unwilling. When the coordinator gives up, it names
-  just the systems that it was still asking. The rest of choosing and passing on a reason is only tested.
+- A marker says `declined by` only a system that was unwilling, and `cancelled` only if the attempt was.
+  When the coordinator times out, it names just the systems that it was still asking. It blocks a
+  cancelled attempt as `cancelled`, or for the reason that it was already blocking for, and no crash
+  changes that. The rest of choosing and passing on a reason is only tested.
 - A system that's asked while it's unwilling doesn't take the attempt on, and none takes back a promise
   or a decline.
-- No attempt is aborted unless a system was unwilling to take it on, or the coordinator crashed or had
-  waited a second for it. That the simulator passes on the right verdicts and times is only tested.
+- No attempt is aborted unless it was cancelled, or a system was unwilling to take it on, or the
+  coordinator crashed or had waited a second for it. That the simulator passes on the right
+  cancellations, verdicts and times is only tested.
 - When the coordinator closes an attempt, each of its systems has done what the marker says, and no
   other system has any work or marker for it.
 - After a crash, a closed attempt stays closed. Every other that was begun is on the coordinator's list
-  to recover, and goes back to searching for its marker.
+  to recover, and goes back to searching for its marker, or to blocking if it's cancelled.
 - The coordinator sends no invoice for an attempt that it has given up on, or began before a crash.
 - The coordinator has a request to send for each open attempt, and closes it after at most five answers
   that it's waiting for, if it doesn't crash again meanwhile. No timeout or late message sets it back.
@@ -159,14 +187,15 @@ and that a job's name is new, are checked at run time.
   systems are all up has finished, and only a keeper that's down leaves a running system waiting. The
   tests generate overlapping jobs, crashes with and without restarts, faults and noise.
 - Each abort marker's reason fits what the script and the trace show.
-- With no faults, an accepted job commits unless it's declined.
+- With no faults, an accepted job commits unless it's declined or cancelled.
+- Each `cancel` reaches the coordinator, at once or first thing at its restart.
 - The simulated clock, network and timers. Runs with no noise are compared, event for event, with the
   plain simulator in src/plain_simulation.tests.
 - The rest of reading scripts, generating them, and printing the trace.
 - A script in test/ runs 100,000 jobs. A million took 13 seconds and 1.5 GB, or 19 seconds and 1.7 GB
-  with `--attempts 100`. A run is far slower if a holdout stays down while the coordinator keeps
-  restarting, since each restart asks about every open job again: 2,000 jobs and 600 restarts make
-  about 5 million events.
+  with `--attempts 100`. Cancelling every job costs about the same as a plain run. A run is far slower
+  if a holdout stays down while the coordinator keeps restarting, since each restart asks about every
+  open job again: 2,000 jobs and 600 restarts make about 5 million events.
 
 ## Where things are
 
