@@ -120,7 +120,10 @@ job commits everywhere, even though it hadn't finished. So check the job's row.
 
 These hold of the nodes' own code, for any number of jobs and any limit on attempts, however messages
 are lost, delayed, reordered or repeated, and whenever the coordinator crashes, times out or takes a
-cancellation.
+cancellation. To *close* an attempt is to record that all of its systems have finished it.
+
+Here a job is *cancelled* if the coordinator has saved it as cancelled. It's proved that taking a
+cancellation does that to an open job. That nothing else does, such as a crash, is only tested.
 
 Of each job:
 
@@ -134,7 +137,8 @@ Of each job:
   allowed.
 - Once the coordinator has taken a cancellation, the job is never tried again, whatever crashes. The
   coordinator asks nobody to prepare or invoice it, so it can commit only by an invoice already sent.
-- A cancelled job's attempt is closed like any other, and then no system holds a promise for the job.
+- A cancelled job can't get stuck either. Once it's closed, whether it aborted or committed, no system
+  holds a promise for it.
 - Cancelling changes nothing if the job is closed, already cancelled or was never accepted.
 - A message changes nothing in another attempt, except that it may begin the next.
 - A job is refused exactly when it has both holdouts or no system, and then no node changes and
@@ -150,9 +154,10 @@ Of each attempt:
 - Nothing is aborted until an abort marker exists, and from then on its invoice can't be saved.
 - A marker, its reason, a commit and an abort are never undone.
 - A marker says `declined by` only a system that was unwilling, and `cancelled` only if the attempt was.
-  When the coordinator times out, it names just the systems that it was still asking. It blocks a
-  cancelled attempt as `cancelled`, or for the reason that it was already blocking for, and no crash
-  changes that. The rest of choosing and passing on a reason is only tested.
+  When the coordinator times out, it names just the systems that it was still asking.
+- The coordinator blocks a cancelled attempt with the reason `cancelled`, unless it was blocking it for
+  another reason when it took the cancellation. No later crash changes the reason. The rest of choosing
+  and passing on a reason is only tested.
 - A system that's asked while it's unwilling doesn't take the attempt on, and none takes back a promise
   or a decline.
 - No attempt is aborted unless it was cancelled, or a system was unwilling to take it on, or the
@@ -179,7 +184,7 @@ and that a job's name is new, are checked at run time.
 | Each row's outcome, count, marker and cells are true of the systems' own records of the job's latest attempt. So `committed` means committed in all of the job's systems, `aborted` that it's committed nowhere in any attempt and will never be tried again, and `refused` that no system has saved anything. src/meanings.stet defines each word. | Passing the script's jobs to the table, and telling `refused` from `not started`. The header, the layout, the lines below the table, such as the reasons, and printing it. |
 | `run` hands the simulator the whole script that it read, and the limit on attempts. It gives 0 exactly when that was played and every job was closed or refused, unless output is lost. Then no system is left holding a promise for those jobs. | Reading the options. The list of jobs and refusals, which the simulator keeps. Passing that code on as the exit code, and the other codes. |
 | When an attempt's timer goes off, it's set again if the coordinator has any request for a system that's up. | Setting the first timer, ignoring those from before a crash, sending the requests, and waiting for restarts and late replies. So it's only tested that a whole run never ends too soon, and that it ends at all. |
-| The wait between repeats is worked out as NOTES.md says. | That the timers keep to it. |
+| The wait before a request is repeated is worked out as 100ms, or a tenth of the time waited so far if that's longer, to within a millisecond. | That the timers keep to it. |
 
 ## What's only tested
 
