@@ -610,7 +610,7 @@ test "any number of attempts but a whole one from 1 to 100 is a bad command line
   })
 }
 
-test "a cancellation aborts an unfinished job, and leaves a finished one alone" with scenarios {
+test "a cancellation aborts an unfinished job, and is too late for a finished one" with scenarios {
   input = """
     0ms job ring gold workshop invoicing
     0ms job chain gold workshop invoicing
@@ -623,6 +623,7 @@ test "a cancellation aborts an unfinished job, and leaves a finished one alone" 
     ring   aborted    abort in invoicing   aborted    aborted    aborted    -
     chain  committed  commit in invoicing  committed  committed  committed  -
 
+    chain was cancelled too late to stop its commit in invoicing
     2 jobs: 1 committed, 1 aborted
 
     """
@@ -823,5 +824,84 @@ test "a cancellation changes nothing while the coordinator stays down" with scen
     ran = run_command(command, input: input + "4s cancel ring\n4s cancel chain\n")
     expect ran == run_command(command, input: input)
     expect ran.stdout.lines().last() == "2 jobs: 1 retrying, 1 not started"
+  })
+}
+
+test "a job that's invoiced although it was cancelled gets a warning" with scenarios {
+  input = """
+    0ms job ring gold invoicing
+    25ms cancel ring
+    """
+  stdout = """
+    job   outcome    marker               gold       workshop  invoicing  hallmarks
+    ring  committed  commit in invoicing  committed  -         committed  -
+
+    ring was cancelled too late to stop its commit in invoicing
+    1 job: 1 committed
+
+    """
+  with_tool(() => {
+    expect run_command("run", input: input) == CommandResult { stdout }
+  })
+}
+
+test "warnings come once each, in the rows' order, just above the totals" with scenarios {
+  input = """
+    0ms job ring gold workshop invoicing
+    15ms restart coordinator
+    1000ms job repair gold workshop
+    1000ms job chain gold invoicing
+    1000ms job tiara invoicing hallmarks
+    1000ms job band gold hallmarks
+    1005ms cancel chain
+    1005ms cancel tiara
+    1025ms cancel repair
+    2000ms cancel repair
+    3000ms cancel ring
+    """
+  stdout = """
+    job     outcome    attempts  marker               gold       workshop   invoicing  hallmarks
+    ring    committed  2         commit in invoicing  committed  committed  committed  -
+    repair  committed  1         commit in workshop   committed  committed  -          -
+    chain   aborted    1         abort in invoicing   aborted    -          aborted    -
+    tiara   refused    0         none                 -          -          -          -
+    band    committed  1         commit in hallmarks  committed  -          -          committed
+
+    tiara is refused: neither invoicing nor hallmarks can prepare
+    ring aborted on attempt 1: the coordinator crashed
+    chain aborted on attempt 1: cancelled
+    ring was cancelled too late to stop its commit in invoicing
+    repair was cancelled too late to stop its commit in workshop
+    5 jobs: 3 committed, 1 aborted, 1 refused
+
+    """
+  with_tool(() => {
+    expect run_command("run --attempts 3", input: input) == CommandResult { stdout }
+  })
+}
+
+test "a committing job gets its warning even if the cancellation is still waiting" with scenarios {
+  input = """
+    0ms crash hallmarks
+    0ms job ring gold invoicing
+    0ms job band gold hallmarks
+    15ms cancel band
+    35ms crash coordinator
+    50ms cancel ring
+    60ms job pin invoicing
+    70ms cancel pin
+    """
+  stdout = """
+    job   outcome      marker               gold      workshop  invoicing  hallmarks
+    ring  committing   commit in invoicing  prepared  -         committed  -
+    band  undecided    none                 prepared  -         -          untouched
+    pin   not started  none                 -         -         -          -
+
+    ring was cancelled too late to stop its commit in invoicing
+    3 jobs: 1 committing, 1 undecided, 1 not started
+
+    """
+  with_tool(() => {
+    expect run_command("run", input: input) == CommandResult { exit_code: 1, stdout }
   })
 }
