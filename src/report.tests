@@ -1,0 +1,42 @@
+import ./drawn_scripts { DrawnLine, script_of }
+import ./messages { AttemptNumber }
+import ./scripts { Line }
+import ./simulation
+
+// Judges the lines below the table by the script and the printed rows alone.
+fn check_warnings(script: [Line], max_attempts: AttemptNumber, shows_attempts: Bool) {
+  text = outcomes(simulation.run(script, 1, (_, _) => {}, max_attempts), shows_attempts)
+  (rows, some(below)) = text.cut_text("\n\n") else panic("there's no table")
+  var expected = List<Text>()
+  for row in rows.lines()[1..] {
+    words = row.words().list()
+    if words[1] is "committed" | "committing"
+        and script.any(line => line.action == :cancel(words[0])) {
+      keeper = words[words.size - 5]
+      expected.push("{words[0]} was cancelled too late to stop its commit in {keeper}")
+    }
+  }
+
+  lines = below.lines()
+  expect lines[..lines.size - 1].last_items(expected.size).join("\n") == expected.join("\n")
+  expect text.count("too late") == expected.size
+}
+
+test "just the cancelled jobs that are shown as committed or committing get a warning" (
+  drawn: List<DrawnLine>,
+  max_attempts: AttemptNumber,
+  shows_attempts: Bool,
+) {
+  check_warnings(script_of(drawn), max_attempts, shows_attempts)
+}
+
+test "that's so whenever the cancellation comes, and whichever node goes down for good" {
+  script = scripts.parse("""
+    0s job ring gold {each("workshop", "hallmarks")}
+    0s job chain gold invoicing
+    {each("", "15ms restart coordinator")}
+    {each(15, 35, 105)}ms crash {each("coordinator", "gold", "hallmarks")}
+    {each(5, 25, 45, 80, 100, 1000)}ms cancel ring
+    """)
+  check_warnings(script, 2, each(false, true))
+}
