@@ -1,12 +1,5 @@
 # Notes
 
-## Open question
-What should happen to a job that's cancelled too late to stop its invoice? The ticket for `cancel` has
-every unfinished job end as `aborted`. But an unfinished job may have its commit marker already, or an
-invoice on its way that beats the block. Aborting it would break rules 1, 2 and 5, and leave an invoice
-for a job whose gold was released. So for now it ends as `committed`, and only its row shows that the
-cancellation failed. Should it get a line below the table, or be undone by a credit note?
-
 ## Rules that must always hold
 1. No attempt at a job is committed in one system and aborted in another.
 2. An attempt commits everywhere exactly when its commit marker exists. An invoice is never saved without
@@ -28,6 +21,8 @@ cancellation failed. Should it get a line below the table, or be undone by a cre
 10. Once the coordinator has taken a cancellation, that job is never tried again, whatever crashes.
 11. Once the nodes are up and messages get through, a cancelled job finishes, and no system is left
     holding a promise for it.
+12. No job that the script cancels is shown as `committed` or `committing` without its warning, and no
+    other job gets one.
 
 ## Other rules
 - In a job with no holdout, the last system that it names commits at once and keeps the marker. So the

@@ -106,9 +106,16 @@ The job ends as `aborted`, its promises are released, and it gets no further att
 already being aborted for another. The trace shows `coordinator is asked to cancel ring`.
 
 **A cancellation can come too late.** If the invoice is saved before the block reaches its system, the
-job commits everywhere, even though it hadn't finished. So check the job's row.
+job commits everywhere, even though it hadn't finished. There's no credit note, and the exit code is
+as usual, but a line directly above the totals warns of it, and names the system that keeps the marker:
 
-- Cancelling a job that has finished or is refused, or cancelling twice, changes nothing.
+    ring was cancelled too late to stop its commit in invoicing
+
+A job gets one such line exactly when the script has a `cancel` for it and its row is `committed` or
+`committing`, even if it had already finished or the `cancel` is still waiting for the coordinator.
+The lines are in the order of the rows.
+
+- Cancelling a job that has finished or is refused, or cancelling twice, changes nothing in any node.
 - While the coordinator is down, a cancellation waits. It takes effect at the restart, before anything
   is sent for that job. A job that was itself waiting is then refused as usual, or has one attempt, for
   which no system is asked to prepare or commit.

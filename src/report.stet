@@ -60,7 +60,7 @@ pub fn outcomes(ending: Ending, shows_attempts: Bool) -> Text {
     for job in ending.jobs { text.add(abort_lines(ending.cluster, job)) }
   }
 
-  text + "{totals(ending)}\n"
+  text + ending.jobs.filter_map(job => warning_for(ending, job)).join("") + "{totals(ending)}\n"
 }
 
 pub fn describe_refusal(job: Str, refusal: Refusal) -> Text {
@@ -92,6 +92,16 @@ fn describe_reason(reason: Reason) -> Text {
     :coordinator_crashed => "the coordinator crashed"
     :cancelled => "cancelled"
   }
+}
+
+fn warning_for(ending: Ending, job: Str) -> Text? {
+  if not ending.called_off.has(job) or status_of(ending, job) is not :committed | :committing {
+    return none
+  }
+
+  plan = ending.cluster.plan(ending.cluster.coordinator.latest_attempt(job))
+    else panic("a job that commits has a plan")
+  "{job} was cancelled too late to stop its commit in {plan.keeper.name}\n"
 }
 
 fn status_of(ending: Ending, job: Str) -> Status {

@@ -21,7 +21,12 @@ pub type Observation =
   | missed(Message)  // Its receiver was down.
 
 // How things stand when nothing more can happen.
-pub data Ending { jobs: List<JobName>, refusals: Map<JobName, Refusal>, cluster: Cluster }
+pub data Ending {
+  jobs: List<JobName>,
+  called_off: Set<JobName>,  // by the script, whether or not the coordinator took the cancellation
+  refusals: Map<JobName, Refusal>,
+  cluster: Cluster,
+}
 
 type Event = scripted(Action) | arrival(Message) | retry(Retry)
 
@@ -70,13 +75,14 @@ pub fn run<E>(
     cluster: Cluster(max_attempts),
   }
 
-  var jobs = List<JobName>()
+  var jobs = List<JobName>(), called_off = Set<JobName>()
   for line in script {
     invariant simulation.script == script
     invariant simulation.cluster.coordinator.max_attempts == max_attempts
 
     simulation.schedule(line.at, :scripted(line.action))
     if line.action is :job(name, _) { jobs.push(name) }
+    if line.action is :cancel(name) { called_off.add(name) }
   }
 
   while simulation.agenda.advance() is some(event) {
@@ -89,7 +95,7 @@ pub fn run<E>(
     }
   }
 
-  Ending { jobs, refusals: simulation.refusals, cluster: simulation.cluster }
+  Ending { jobs, called_off, refusals: simulation.refusals, cluster: simulation.cluster }
 }
 
 spec fn has_job(script: [Line], job: Str, systems: [System]) -> Bool {

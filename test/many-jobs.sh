@@ -40,3 +40,10 @@ for cancelled in at-once waiting; do
   test $((aborted + refused)) = 100000
   test "$aborted" = "$(grep -c ' aborted on attempt 1: cancelled$' out)"
 done
+
+# Cancelling each job a month later is too late for all that commit.
+awk '{ print } $2 == "job" { print "30d cancel", $3 }' script > too-late
+"$PROGRAM" run too-late > out
+awk '$2 == "committed" { print $1, "was cancelled too late to stop its commit in", $5 }' out > warnings
+test -s warnings
+grep ' too late ' out | cmp - warnings
