@@ -905,3 +905,57 @@ test "a committing job gets its warning even if the cancellation is still waitin
     expect run_command("run", input: input) == CommandResult { exit_code: 1, stdout }
   })
 }
+
+test "one name that's typed in two ways is a repeat" with scenarios {
+  (input, line_number) = each(
+    ("0s job caf\u{e9} gold invoicing\n1s job ring gold\n2s job cafe\u{301} gold invoicing\n", 3),
+    ("0s job ring\u{200b} gold invoicing\n0s job ring gold invoicing\n", 2),
+  )
+  with_tool(() => {
+    expect run_command("run", input: input) == CommandResult {
+      exit_code: 2,
+      stderr: "holdout: line {line_number}: another job has this name\n",
+    }
+  })
+}
+
+test "names that are only alike are told apart, and printed as they were written" with scenarios {
+  input = """
+    0ms job Gold gold invoicing
+    0ms job gold-ring gold invoicing
+    0ms job coordinator gold invoicing
+    0ms job ring gold invoicing
+    0ms job Ring gold invoicing
+    0ms job cafe gold invoicing
+    0ms job cafe\u{301} gold invoicing
+    5ms cancel cafe\u{301}
+    """
+  stdout = """
+    job          outcome    marker               gold       workshop  invoicing  hallmarks
+    Gold         committed  commit in invoicing  committed  -         committed  -
+    gold-ring    committed  commit in invoicing  committed  -         committed  -
+    coordinator  committed  commit in invoicing  committed  -         committed  -
+    ring         committed  commit in invoicing  committed  -         committed  -
+    Ring         committed  commit in invoicing  committed  -         committed  -
+    cafe         committed  commit in invoicing  committed  -         committed  -
+    cafe\u{301}         aborted    abort in invoicing   aborted    -         aborted    -
+
+    7 jobs: 6 committed, 1 aborted
+
+    """
+  with_tool(() => {
+    expect run_command("run", input: input) == CommandResult { stdout }
+  })
+}
+
+test "a cancellation or a decline has to spell the name byte for byte" with scenarios {
+  (line, message) = each(
+    ("5ms cancel cafe\u{301}", "no job has this name"),
+    ("5ms cancel caf\u{e9}\u{200b}", "no job has this name"),
+    ("5ms decline cafe\u{301} gold", "no job has this name and this system"),
+  )
+  with_tool(() => {
+    expect run_command("run", input: "0s job caf\u{e9} gold invoicing\n{line}\n")
+      == CommandResult { exit_code: 2, stderr: "holdout: line 2: {message}\n" }
+  })
+}
