@@ -1,3 +1,5 @@
+import sim
+
 const every_action = """
   0s job ring gold workshop invoicing
   0s decline ring workshop
@@ -164,4 +166,59 @@ test problem_in {
   "1s cancel ring\n1s job ring gold"           => :early_cancel
   "1s job ring gold\n1s cancel ring"           => none
   "2s cancel ring\n1s job ring gold"           => none
+}
+
+// A name's parts, each with its ways of being typed. No two rows make the same name, however alike
+// they look, and no row combines with the one before it.
+table Letter  | spellings: List<Text> {
+  a           | ["a"]
+  capital_a   | ["A"]
+  cyrillic_a  | ["\u{430}"]
+  wide_a      | ["\u{ff41}"]
+  e           | ["e"]
+  e_acute     | ["\u{e9}", "e\u{301}", "e\u{341}"]
+  two_accents | ["\u{1ec7}", "\u{1eb9}\u{302}", "e\u{323}\u{302}", "e\u{302}\u{323}"]
+  a_ring      | ["\u{c5}", "\u{212b}", "A\u{30a}"]
+  hangul      | ["\u{d55c}", "\u{d558}\u{11ab}", "\u{1112}\u{1161}\u{11ab}"]
+}
+
+const ignorables: List<Text> = [
+  "\u{ad}",
+  "\u{34f}",
+  "\u{200b}",
+  "\u{200d}",
+  "\u{2060}",
+  "\u{3164}",
+  "\u{fe0f}",
+  "\u{feff}",
+  "\u{e0041}",
+]
+
+// Types the letters in any of their ways, and may put an ignorable character after any character.
+fn any_spelling(letters: [Letter]) -> Text {
+  var name = ""
+  for letter in letters {
+    for char in sim.one_of(letter.spellings).chars {
+      name.push_char(char)
+      if Sim.below(3) == 0 { name.add(sim.one_of(ignorables)) }
+    }
+  }
+
+  name
+}
+
+type ShortName = List<Letter> where 1 <= it.size <= 2
+
+test "a script is refused at the first name that it repeats, however that's typed" (
+  names: List<ShortName>,
+) {
+  jobs = names.map(letters => Line { at: 0s, action: :job(any_spelling(letters), [:gold]) })
+  for index, name in names {
+    if names[..index].has(name) {
+      expect parse(format(jobs)) fails Mistake { line_number: index + 1, problem: :repeated_job }
+      return
+    }
+  }
+
+  expect parse(format(jobs)) == jobs
 }
