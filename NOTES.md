@@ -23,6 +23,7 @@
     holding a promise for it.
 12. No job that the script cancels is shown as `committed` or `committing` without its warning, and no
     other job gets one.
+13. No script that's played has two jobs with the same name, as README.md defines that.
 
 ## Other rules
 - In a job with no holdout, the last system that it names commits at once and keeps the marker. So the
@@ -63,8 +64,7 @@
   and any other line break between two words makes it invalid, even in a comment.
 - A zero-width character, such as U+200B, isn't a space, so a `#` right after one is part of a word.
   A line with nothing else before its comment is still blank. One byte order mark may begin any line.
-- A system that a job names twice counts once. Two jobs with one name, or a `decline` that matches
-  no job, make the script invalid. Names are compared byte for byte.
+- A system that a job names twice counts once. A `decline` that matches no job makes the script invalid.
 - A `cancel` may be written above its job's line if its time is later, but not if the times are equal.
 - A closed pipe gives exit code 141, and other lost output gives 3.
 - Each of the table's columns is as wide as its longest cell.

@@ -57,7 +57,7 @@ pub fn parse(source: [u8]) -> List<Line> {
     }
   }
 
-  var lines = Map<Int, Line>(), jobs = Map<JobName, JobLine>()
+  var lines = Map<Int, Line>(), jobs = Map<JobName, JobLine>(), taken = Set<Text>()
   for index, bytes in source.split('\n').list() {
     invariant every done, earlier in source.split('\n').list()[..index] {
       if earlier.utf8() is some(text) and is_job(words_before_comment(text)) {
@@ -73,9 +73,9 @@ pub fn parse(source: [u8]) -> List<Line> {
     if words.all(word => word.is_blank()) { continue }  // Even if it has zero-width characters.
 
     line = parse_line(words) catch problem { fail Mistake { line_number, problem } }
-    if line.action is :job(name, systems)
-        and jobs.put(name, JobLine { at: line.at, line_number, systems }) is not none {
-      fail Mistake { line_number, problem: :repeated_job }
+    if line.action is :job(name, systems) {
+      if not taken.add(normal_name(name)) { fail Mistake { line_number, problem: :repeated_job } }
+      jobs[name] = JobLine { at: line.at, line_number, systems }
     }
 
     lines[line_number] = line
@@ -86,6 +86,17 @@ pub fn parse(source: [u8]) -> List<Line> {
   }
 
   lines.values()
+}
+
+// Two names are the same if this makes them equal. The ignorable characters have to go first, since
+// one of them can keep an accent from joining its letter.
+fn normal_name(name: Str) -> Text {
+  var visible = ""
+  for char in name.chars {
+    if not unicode.is_default_ignorable(char) { visible.push_char(char) }
+  }
+
+  unicode.nfc(visible)
 }
 
 fn check_named_job(line: Line, line_number: Int, jobs: Map<JobName, JobLine>) {
