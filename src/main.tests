@@ -959,3 +959,14 @@ test "a cancellation or a decline has to spell the name byte for byte" with scen
       == CommandResult { exit_code: 2, stderr: "holdout: line 2: {message}\n" }
   })
 }
+
+test "a job line with no name doesn't lose its first system" with scenarios {
+  line = each("0s job gold workshop invoicing", "0s job invoicing hallmarks gold")
+  with_tool(() => {
+    expect run_command("run --trace", input: "0s job ring gold invoicing\n{line}\n")
+      == CommandResult {
+        exit_code: 2,
+        stderr: "holdout: line 2: a job needs a name, which can't be a system's\n",
+      }
+  })
+}
