@@ -222,3 +222,19 @@ test "a script is refused at the first name that it repeats, however that's type
 
   expect parse(format(jobs)) == jobs
 }
+
+test "a line that names only systems is never read, even with invisible characters in the first" (
+  first: System,
+  others: List<System>,
+) {
+  at = each(0..=first.name.size)
+  word = first.name[..at] + sim.one_of(ignorables).repeat(each(0..=2)) + first.name[at..]
+  rest = others.map(system => " {system.name}").join("")
+  expect parse("\n0s job {word}{rest}") fails Mistake { line_number: 2, .. }
+}
+
+test "a name that's only like a system's is read" (system: System, letter: Letter) {
+  extra = any_spelling([letter])
+  name = each(system.name.upper_ascii(), system.name + extra, extra + system.name)
+  expect parse("0s job {name} {system.name}") == [Line { at: 0s, action: :job(name, [system]) }]
+}
