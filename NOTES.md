@@ -23,7 +23,8 @@
     holding a promise for it.
 12. No job that the script cancels is shown as `committed` or `committing` without its warning, and no
     other job gets one.
-13. No script that's played has two jobs with the same name, as README.md defines that.
+13. No script that's played has two jobs with the same name, or a job with a system's name. README.md
+    says when two names are the same.
 
 ## Other rules
 - In a job with no holdout, the last system that it names commits at once and keeps the marker. So the

@@ -53,11 +53,12 @@ A script has a line for each thing that happens. A message takes 10ms.
 mark, or after any kind of space. Anywhere else it's part of its word. So a job may be named
 `order#12`, but a name can't begin with `#`, and `invoicing#old` is an unknown system.
 
-Two jobs with the same name make the script invalid. Names are the same if they're equal once Unicode's
+A script is invalid if a job has the same name as another job, or as one of the four systems, which is
+what happens when its line leaves the name out. Names are the same if they're equal once Unicode's
 default ignorable characters, such as U+200B, are dropped and the rest is put in normal form NFC.
-Nothing else makes them the same: `Ring` and `ring` are two jobs, and so are names that look alike but
-have letters from different alphabets. A name is printed as it was written, and a `cancel` or a
-`decline` has to spell it byte for byte.
+Nothing else makes them the same: `Gold` is a good name, `Ring` and `ring` are two jobs, and so are
+names that look alike but have letters from different alphabets. A name is printed as it was written,
+and a `cancel` or a `decline` has to spell it byte for byte.
 
 The simulated clock stops at about 36,000 years. A longer time in a script is invalid, but a run that
 outlasts the clock isn't refused. Whatever is due later happens at that last moment, in the order that

@@ -35,6 +35,7 @@ pub table Problem | message: LogLine {
   bad_noise       | "expected TIME noise PERCENT, from 0% to 100%"
   bad_direction   | "expected to or from before the system"
   bad_name        | "a job's name can't have control characters"
+  missing_name    | "a job needs a name, which can't be a system's"
   unknown_system  | "the systems are gold, workshop, invoicing and hallmarks"
   unknown_node    | "the nodes are coordinator, gold, workshop, invoicing and hallmarks"
   repeated_job    | "another job has this name"
@@ -149,7 +150,7 @@ fn parse_line(words: [Str]) -> Line {
 
 fn parse_action(words: [Str]) -> Action {
   match words {
-    ["job", name, ..] => :job(parse_name(name), words[2..].map(parse_system))
+    ["job", name, ..] => :job(parse_new_name(name), words[2..].map(parse_system))
     ["decline", name, system] => :decline(parse_name(name), parse_system(system))
     ["cancel", name] => :cancel(parse_name(name))
     ["crash", node] => :crash(parse_node(node))
@@ -182,6 +183,13 @@ fn parse_time(word: Str) -> Duration {
 fn parse_name(word: Str) -> JobName {
   if word.chars.any(char => char.is_unsafe_to_print()) { fail Problem.bad_name }
   word
+}
+
+// On a line that leaves out the job's name, the first system stands where the name should be.
+fn parse_new_name(word: Str) -> JobName {
+  name = parse_name(word)
+  if System.from_name(normal_name(name)) is not none { fail Problem.missing_name }
+  name
 }
 
 fn parse_system(word: Str) -> System { System.from_name(word) else fail Problem.unknown_system }

@@ -153,6 +153,10 @@ test problem_in {
   "0s noise"                                   => :bad_noise
   "0s lose near gold"                          => :bad_direction
   "0s job ri\u{1b}ng gold"                     => :bad_name
+  "0s job go\u{ad}ld workshop"                 => :missing_name
+  "0s job gold silver"                         => :missing_name
+  "0s job ring gold\n0s cancel gold"           => :stray_cancel
+  "0s job ring gold\n0s decline gold gold"     => :stray_decline
   "0s job ring silver"                         => :unknown_system
   "0s crash silver"                            => :unknown_node
   "0s job ring gold\n1s job ring workshop"     => :repeated_job
