@@ -970,3 +970,11 @@ test "a job line with no name doesn't lose its first system" with scenarios {
       }
   })
 }
+
+test "the totals of a long day are plain digits" with scenarios {
+  with_tool(() => {
+    input = run_command("generate --jobs 2000 --seed 1").stdout
+    expect run_command("run", input: input).stdout.lines().last()
+      == "2000 jobs: 1389 committed, 417 aborted, 194 refused"
+  })
+}
