@@ -40,3 +40,17 @@ test "that's so whenever the cancellation comes, and whichever node goes down fo
     """)
   check_warnings(script, 2, each(false, true))
 }
+
+test "every count in the totals is plain digits, whatever its size" {
+  counts = [each(1, 997, 1000), each(1, 1000), each(1, 2, 1000)]
+  kinds: List<List<System>> = [[:gold], [], [:invoicing]]
+  var script: List<Line> = [Line { at: 0s, action: :crash(:system(:invoicing)) }]
+  for kind, count in counts {
+    for _ in 0..count {
+      script.push(Line { at: 0s, action: :job("{script.size}", kinds[kind]) })
+    }
+  }
+
+  expect outcomes(simulation.run(script, 1, (_, _) => {}), false).lines().last()
+    == "{counts.sum()} jobs: {counts[0]} committed, {counts[1]} refused, {counts[2]} undecided"
+}
