@@ -69,3 +69,4 @@
 - A `cancel` may be written above its job's line if its time is later, but not if the times are equal.
 - A closed pipe gives exit code 141, and other lost output gives 3.
 - Each of the table's columns is as wide as its longest cell.
+- Every count is printed as plain digits, with no commas.

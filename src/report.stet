@@ -160,5 +160,6 @@ fn totals(ending: Ending) -> Text {
   counts = Status.all
     .filter(status => statuses.has(status))
     .map(status => "{statuses.count(other => other == status)} {status.label}")
-  "{statuses.size.with_noun("job", "jobs")}: {counts.join(", ")}"
+  noun = if statuses.size == 1 { "job" } else { "jobs" }
+  "{statuses.size} {noun}: {counts.join(", ")}"
 }

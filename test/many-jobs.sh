@@ -13,6 +13,7 @@ echo "$committed committed, $aborted aborted, $refused refused"
 test $((committed + aborted + refused)) = 100000
 test "$refused" = "$(grep -c 'invoicing hallmarks' script)"
 test "$committed" -gt "$aborted"
+test "$(tail -n 1 out)" = "100000 jobs: $committed committed, $aborted aborted, $refused refused"
 
 # With attempts to spare, only a job that's declined stays aborted.
 "$PROGRAM" run --attempts 100 script > out
