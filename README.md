@@ -194,8 +194,10 @@ and that a job's name is new, are checked at run time.
 | Proved | Where the proof stops, and tests take over |
 |-|-|
 | If a script is read, each of its `job` lines gives a job with the line's whole name and exactly its systems, however many and in whatever order. A line's words are kept whole, up to the first that begins with `#`. | Splitting a line at its spaces, which a library does. Reading times and the other kinds of line, and that a valid script is read at all. |
+| No script that's read has two jobs with the same name, or a job with a system's name. `run` plays no script but the one that it read. | The function that drops a name's ignorable characters and puts it in NFC, which the claims share with the code. Which message and line number a bad script gets. |
 | Each job that a run accepts involves exactly the systems that its line names, and never both holdouts. Each that it refuses names both holdouts, or no system. | That every job does reach the coordinator once that's up. |
-| Each row's outcome, count, marker and cells are true of the systems' own records of the job's latest attempt. So `committed` means committed in all of the job's systems, `aborted` that it's committed nowhere in any attempt and will never be tried again, and `refused` that no system has saved anything. src/meanings.stet defines each word. | Passing the script's jobs to the table, and telling `refused` from `not started`. The header, the layout, the lines below the table, such as the reasons, and printing it. |
+| Each row's outcome, count, marker and cells are true of the systems' own records of the job's latest attempt. So `committed` means committed in all of the job's systems, `aborted` that it's committed nowhere in any attempt and will never be tried again, and `refused` that no system has saved anything. src/meanings.stet defines each word. | Passing the script's jobs to the table, and telling `refused` from `not started`. The header, the layout, the refusals, reasons and totals below the table, and printing it. |
+| A job gets a warning exactly when the script cancels it and its row is `committed` or `committing`. So no system has committed a cancelled job, in any attempt, without one. It names the system that has the commit marker, and the warnings come just above the totals, in the order of the rows. | Passing the script's jobs and the run's result to the report, and printing it. That no other part of the report prints a warning. |
 | `run` hands the simulator the whole script that it read, and the limit on attempts. It gives 0 exactly when that was played and every job was closed or refused, unless output is lost. Then no system is left holding a promise for those jobs. | Reading the options. The list of jobs and refusals, which the simulator keeps. Passing that code on as the exit code, and the other codes. |
 | When an attempt's timer goes off, it's set again if the coordinator has any request for a system that's up. | Setting the first timer, ignoring those from before a crash, sending the requests, and waiting for restarts and late replies. So it's only tested that a whole run never ends too soon, and that it ends at all. |
 | The wait before a request is repeated is worked out as 100ms, or a tenth of the time waited so far if that's longer, to within a millisecond. | That the timers keep to it. |

@@ -48,6 +48,7 @@ fn run(file: cli.File?, options: RunOptions) -> u8 {
   // A script that can be read is played, whole and once.
   claim after read_script(_) returned lines { simulation.run(script: lines) called }
   claim simulation.run.calls.size <= 1
+  claim before simulation.run(script: played) { read_script(_) returned played }
   claim before simulation.run(max_attempts: limit) { limit == (options.attempts else 1) }
 
   script = read_script(file) catch failure {

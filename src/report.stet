@@ -47,6 +47,12 @@ pub fn outcomes(ending: Ending, shows_attempts: Bool) -> Text {
     }
   }
 
+  // Each job's warning, if it has one, is just above the totals, in the order of the rows.
+  claim ending.jobs.is_empty()
+    or result.ends_with(
+      ending.jobs.filter_map(job => warning_for(ending, job)).join("") + "{totals(ending)}\n"
+    )
+
   if ending.jobs.is_empty() { return "0 jobs\n" }
 
   var header: List<Text> = ["job", "outcome", "marker"]
@@ -95,6 +101,24 @@ fn describe_reason(reason: Reason) -> Text {
 }
 
 fn warning_for(ending: Ending, job: Str) -> Text? {
+  // A job gets a warning exactly when it was called off and its row is committed or committing.
+  claim (result is not none)
+    == (ending.called_off.has(job) and status_of(ending, job).label is "committed" | "committing")
+
+  // No system has done the work of a job that was called off, in any attempt, without a warning.
+  claim if ending.called_off.has(job) and result is none {
+    every system: System { is_committed_in_no_attempt(ending.cluster, job, system) }
+  }
+
+  // The warning names the system that has the commit marker.
+  claim if result is some(warning) {
+    any system: System {
+      ending.cluster.record(ending.cluster.coordinator.latest_attempt(job), system).marker
+          == :commit
+        and warning == "{job} was cancelled too late to stop its commit in {system.name}\n"
+    }
+  }
+
   if not ending.called_off.has(job) or status_of(ending, job) is not :committed | :committing {
     return none
   }

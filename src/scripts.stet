@@ -58,12 +58,32 @@ pub fn parse(source: [u8]) -> List<Line> {
     }
   }
 
+  // No two jobs have the same name, and none has a system's.
+  claim if succeeds {
+    every index, line in result {
+      every earlier in result[..index] { not is_same_job(earlier.action, line.action) }
+    }
+  }
+
+  claim if succeeds {
+    every line in result { not has_system_name(line.action) }
+  }
+
   var lines = Map<Int, Line>(), jobs = Map<JobName, JobLine>(), taken = Set<Text>()
   for index, bytes in source.split('\n').list() {
     invariant every done, earlier in source.split('\n').list()[..index] {
       if earlier.utf8() is some(text) and is_job(words_before_comment(text)) {
         lines.get(done + 1) is some(line) and is_whole_job(line.action, words_before_comment(text))
       }
+    }
+
+    invariant every _, line in lines {
+      not has_system_name(line.action)
+        and if line.action is :job(name, _) { taken.has(normal_name(name)) }
+    }
+
+    invariant every one, first in lines {
+      every other, second in lines { one == other or not is_same_job(first.action, second.action) }
     }
 
     line_number = index + 1
@@ -142,8 +162,17 @@ spec fn is_whole_job(action: Action, words: [Str]) -> Bool {
     and every index, system in systems { system.name == words[3 + index] }
 }
 
+spec fn is_same_job(one: Action, other: Action) -> Bool {
+  one is :job(first, _) and other is :job(second, _) and normal_name(first) == normal_name(second)
+}
+
+spec fn has_system_name(action: Action) -> Bool {
+  action is :job(name, _) and any system: System { normal_name(name) == system.name }
+}
+
 fn parse_line(words: [Str]) -> Line {
   claim if succeeds and is_job(words) { is_whole_job(result.action, words) }
+  claim if succeeds { not has_system_name(result.action) }
 
   Line { at: parse_time(words[0]), action: parse_action(words[1..]) }
 }

@@ -69,6 +69,13 @@ pub fn run<E>(
   claim if succeeds { has_scripted_plans(result.cluster, script) }
   claim if succeeds { has_scripted_refusals(result.refusals, script) }
 
+  // A job is called off exactly when the script cancels it.
+  claim if succeeds {
+    every job: JobName {
+      result.called_off.has(job) == any line in script { line.action == :cancel(job) }
+    }
+  }
+
   var simulation = Simulation {
     script: proof_only(script),
     network: Network(seed),
