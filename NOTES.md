@@ -66,6 +66,7 @@
 - A zero-width character, such as U+200B, isn't a space, so a `#` right after one is part of a word.
   A line with nothing else before its comment is still blank. One byte order mark may begin any line.
 - A system that a job names twice counts once. A `decline` that matches no job makes the script invalid.
+- A name may have nothing but ignorable characters, and so be invisible. Any two such names are the same.
 - A `cancel` may be written above its job's line if its time is later, but not if the times are equal.
 - A closed pipe gives exit code 141, and other lost output gives 3.
 - Each of the table's columns is as wide as its longest cell.

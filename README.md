@@ -69,6 +69,10 @@ left `committing` or `aborting` (it has a marker), `undecided` (it has none) or 
 the exit code is 1. The code is 2 for a bad script or command line, and 3 if output was lost, or
 141 if that's because a pipe was closed.
 
+**Promises can be held well after an outage ends.** The wait before the coordinator repeats a request
+grows with no limit, so after a long outage they may be held up to a tenth as long again: almost three
+more days after four weeks. Restarting the coordinator makes it ask at once.
+
 ## Trying again
 
 `run --attempts N` gives each job up to N attempts, from 1 to 100, and says why any of them aborted.
@@ -215,8 +219,8 @@ and that a job's name is new, are checked at run time.
 - The rest of reading scripts, generating them, and printing the trace.
 - A script in test/ runs 100,000 jobs. A million took 13 seconds and 1.5 GB, or 19 seconds and 1.7 GB
   with `--attempts 100`. Cancelling every job costs about the same as a plain run. A run is far slower
-  if a holdout stays down while the coordinator keeps restarting, since each restart asks about every
-  open job again: 2,000 jobs and 600 restarts make about 5 million events.
+  if any system stays down while the coordinator keeps restarting, since each restart asks about every
+  open job again. With invoicing down, 2,000 jobs and 600 restarts make about 5 million events.
 
 ## Where things are
 
