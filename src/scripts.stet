@@ -112,6 +112,8 @@ pub fn parse(source: [u8]) -> List<Line> {
 // Two names are the same if this makes them equal. The ignorable characters have to go first, since
 // one of them can keep an accent from joining its letter.
 fn normal_name(name: Str) -> Text {
+  if name.is_ascii() { return name }  // This is only for speed.
+
   var visible = ""
   for char in name.chars {
     if not unicode.is_default_ignorable(char) { visible.push_char(char) }
