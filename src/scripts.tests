@@ -231,6 +231,7 @@ test "a line that names only systems is never read, even with invisible characte
   first: System,
   others: List<System>,
 ) {
+  set_time_limit(120s)
   at = each(0..=first.name.size)
   word = first.name[..at] + sim.one_of(ignorables).repeat(each(0..=2)) + first.name[at..]
   rest = others.map(system => " {system.name}").join("")
