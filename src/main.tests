@@ -1,6 +1,8 @@
 import server/scenarios { CommandResult, run_command }
 import ./plans { System }
 
+with scenarios
+
 const mixed_day = """
   0s job ring gold workshop invoicing
   0s job brooch gold invoicing
@@ -11,11 +13,26 @@ const mixed_day = """
   35ms restart coordinator
   """
 
-fn with_tool(scene: fn()) {
-  scenarios.run(main, autostart: false, files: [("day", mixed_day)], scene)
+// Runs the real `main` on a new simulated machine, which has just these files.
+fn holdout(arguments: Str, input: [u8] = [], files: [(Str, [u8])] = []) -> CommandResult {
+  var ran = CommandResult {}
+  scenarios.run(main, autostart: false, files: files, () => { ran = run_command(arguments, input) })
+  ran
 }
 
-test "prints each job's outcome, from a file or from standard input" with scenarios {
+fn expect_output(arguments: Str, input: [u8], stdout: Str, exit_code: Int = 0) {
+  expect holdout(arguments, input) == CommandResult { exit_code, stdout }
+}
+
+// An invalid script gets its message and prints nothing else, not even a trace.
+fn expect_invalid(input: [u8], message: Str) {
+  for arguments in ["run", "run --trace"] {
+    expect holdout(arguments, input)
+      == CommandResult { exit_code: 2, stderr: "holdout: {message}\n" }
+  }
+}
+
+test "prints each job's outcome, from a file or from standard input" {
   stdout = """
     job     outcome    marker               gold       workshop   invoicing  hallmarks
     ring    committed  commit in invoicing  committed  committed  committed  -
@@ -29,14 +46,12 @@ test "prints each job's outcome, from a file or from standard input" with scenar
     5 jobs: 2 committed, 1 aborted, 2 refused
 
     """
-  with_tool(() => {
-    expect run_command("run day") == CommandResult { stdout }
-    expect run_command("run", input: mixed_day) == CommandResult { stdout }
-    expect run_command("run", input: "") == CommandResult { stdout: "0 jobs\n" }
-  })
+  expect holdout("run day", files: [("day", mixed_day)]) == CommandResult { stdout }
+  expect_output("run", mixed_day, stdout)
+  expect_output("run", "", "0 jobs\n")
 }
 
-test "jobs that a dead coordinator leaves unfinished are shown as they stand" with scenarios {
+test "jobs that a dead coordinator leaves unfinished are shown as they stand" {
   input = """
     0s job ring gold invoicing
     0s job chain gold invoicing
@@ -55,12 +70,10 @@ test "jobs that a dead coordinator leaves unfinished are shown as they stand" wi
     4 jobs: 1 committing, 1 aborting, 1 undecided, 1 not started
 
     """
-  with_tool(() => {
-    expect run_command("run", input: input) == CommandResult { exit_code: 1, stdout }
-  })
+  expect_output("run", input, stdout, exit_code: 1)
 }
 
-test "one unfinished job of any kind makes the exit code 1, wherever it's listed" with scenarios {
+test "one unfinished job of any kind makes the exit code 1, wherever it's listed" {
   (mishap, status) = each(
     ("1015ms crash gold", "committing"),
     ("1s crash gold", "aborting"),
@@ -69,14 +82,12 @@ test "one unfinished job of any kind makes the exit code 1, wherever it's listed
   )
   var lines: List<Text> = ["0s job pin gold", "0s job sketch", mishap]
   lines.insert(each(0..3), "1s job ring gold invoicing")
-  with_tool(() => {
-    ran = run_command("run", input: lines.join("\n"))
-    expect ran.stdout.lines().last() == "3 jobs: 1 committed, 1 refused, 1 {status}"
-    expect ran.exit_code == 1
-  })
+  ran = holdout("run", lines.join("\n"))
+  expect ran.stdout.lines().last() == "3 jobs: 1 committed, 1 refused, 1 {status}"
+  expect ran.exit_code == 1
 }
 
-test "a job isn't finished until the coordinator has heard that it is" with scenarios {
+test "a job isn't finished until the coordinator has heard that it is" {
   input = "0s job ring workshop hallmarks\n55ms crash coordinator"
   stdout = """
     job   outcome     marker               gold  workshop   invoicing  hallmarks
@@ -85,21 +96,17 @@ test "a job isn't finished until the coordinator has heard that it is" with scen
     1 job: 1 committing
 
     """
-  with_tool(() => {
-    expect run_command("run", input: input) == CommandResult { exit_code: 1, stdout }
-  })
+  expect_output("run", input, stdout, exit_code: 1)
 }
 
-test "a job with two holdouts is refused, whatever kind of space follows its name" with scenarios {
+test "a job with two holdouts is refused, whatever kind of space follows its name" {
   space = each(" ", "\t", "\u{a0}", "\u{202f}", "\u{3000}")
-  with_tool(() => {
-    ran = run_command("run", input: "0s job tiara{space}hallmarks gold invoicing")
-    expect ran.stdout.cut_text("\n\n").1
-      == "tiara is refused: neither hallmarks nor invoicing can prepare\n1 job: 1 refused\n"
-  })
+  ran = holdout("run", "0s job tiara{space}hallmarks gold invoicing")
+  expect ran.stdout.cut_text("\n\n").1
+    == "tiara is refused: neither hallmarks nor invoicing can prepare\n1 job: 1 refused\n"
 }
 
-test "a job that names all four systems is refused" with scenarios {
+test "a job that names all four systems is refused" {
   stdout = """
     job    outcome  marker  gold  workshop  invoicing  hallmarks
     tiara  refused  none    -     -         -          -
@@ -108,13 +115,10 @@ test "a job that names all four systems is refused" with scenarios {
     1 job: 1 refused
 
     """
-  with_tool(() => {
-    expect run_command("run", input: "0s job tiara gold workshop invoicing hallmarks\n")
-      == CommandResult { stdout }
-  })
+  expect_output("run", "0s job tiara gold workshop invoicing hallmarks\n", stdout)
 }
 
-test "a system counts even if it's named after many repeats of the others" with scenarios {
+test "a system counts even if it's named after many repeats of the others" {
   input = """
     0s job crown hallmarks gold gold workshop gold workshop invoicing
     0s job band gold gold gold gold gold workshop
@@ -129,27 +133,24 @@ test "a system counts even if it's named after many repeats of the others" with 
     2 jobs: 1 committed, 1 refused
 
     """
-  with_tool(() => {
-    expect run_command("run", input: input) == CommandResult { stdout }
-  })
+  expect_output("run", input, stdout)
 }
 
-test "a job commits in just the systems that its line names, or is refused" (systems: List<System>)
-    with scenarios {
+test "a job commits in just the systems that its line names, or is refused" (
+  systems: List<System>,
+) {
   input = "0s job ring" + systems.map(system => " {system.name}").join("")
   is_refused = systems.is_empty() or (systems.has(:invoicing) and systems.has(:hallmarks))
   cells = System.all.map(system => {
     if systems.has(system) and not is_refused { "committed" } else { "-" }
   })
 
-  with_tool(() => {
-    row = run_command("run", input: input).stdout.lines()[1].words().list()
-    expect row[1] == if is_refused { "refused" } else { "committed" }
-    expect row.last_items(4) == cells
-  })
+  row = holdout("run", input).stdout.lines()[1].words().list()
+  expect row[1] == if is_refused { "refused" } else { "committed" }
+  expect row.last_items(4) == cells
 }
 
-test "a job may go by its order number" with scenarios {
+test "a job may go by its order number" {
   stdout = """
     job       outcome    marker               gold       workshop  invoicing  hallmarks
     order#12  committed  commit in invoicing  committed  -         committed  -
@@ -157,12 +158,10 @@ test "a job may go by its order number" with scenarios {
     1 job: 1 committed
 
     """
-  with_tool(() => {
-    expect run_command("run", input: "0s job order#12 gold invoicing\n") == CommandResult { stdout }
-  })
+  expect_output("run", "0s job order#12 gold invoicing\n", stdout)
 }
 
-test "names that differ only after a number sign are told apart, and printed whole" with scenarios {
+test "names that differ only after a number sign are told apart, and printed whole" {
   input = """
     0s job order#12 gold workshop invoicing
     0s job order#13 gold workshop invoicing
@@ -180,17 +179,15 @@ test "names that differ only after a number sign are told apart, and printed who
     3 jobs: 1 committed, 1 aborted, 1 refused
 
     """
-  with_tool(() => {
-    expect run_command("run", input: input) == CommandResult { stdout }
+  expect_output("run", input, stdout)
 
-    trace = run_command("run --trace", input: input).stdout.lines()
-    expect trace.has("     0s  order#12 is submitted")
-    expect trace.has("   20ms  coordinator <- gold       order#13: declined")
-    expect trace.has("     1s  order# is refused: neither invoicing nor hallmarks can prepare")
-  })
+  trace = holdout("run --trace", input).stdout.lines()
+  expect trace.has("     0s  order#12 is submitted")
+  expect trace.has("   20ms  coordinator <- gold       order#13: declined")
+  expect trace.has("     1s  order# is refused: neither invoicing nor hallmarks can prepare")
 }
 
-test "a comment begins a line, or follows a byte order mark or a space" with scenarios {
+test "a comment begins a line, or follows a byte order mark or a space" {
   input = "\u{feff}#Monday\r\n"
     + "  #0s job ghost gold\n"
     + "0s job a#1 gold invoicing #hallmarks\n"
@@ -205,12 +202,10 @@ test "a comment begins a line, or follows a byte order mark or a space" with sce
     3 jobs: 3 committed
 
     """
-  with_tool(() => {
-    expect run_command("run", input: input) == CommandResult { stdout }
-  })
+  expect_output("run", input, stdout)
 }
 
-test "a number sign spoils any other word, and can't begin a name" with scenarios {
+test "a number sign spoils any other word, and can't begin a name" {
   (input, message) = each(
     (
       "0s job ring gold invoicing#old hallmarks\n",
@@ -222,40 +217,31 @@ test "a number sign spoils any other word, and can't begin a name" with scenario
     ),
     ("0s job #12 gold\n", "line 1: expected TIME job NAME SYSTEM..."),
   )
-  with_tool(() => {
-    expect run_command("run", input: input)
-      == CommandResult { exit_code: 2, stderr: "holdout: {message}\n" }
-  })
+  expect_invalid(input, message)
 }
 
-test "a script that can't be read runs nothing" with scenarios {
-  with_tool(() => {
-    expect run_command("run night")
-      == CommandResult { exit_code: 2, stderr: "holdout: \"night\": no such file or folder\n" }
-    expect run_command("run", input: "0s job ring gold\n1s job ring gold")
-      == CommandResult { exit_code: 2, stderr: "holdout: line 2: another job has this name\n" }
-  })
+test "a script that can't be read runs nothing" {
+  expect holdout("run night")
+    == CommandResult { exit_code: 2, stderr: "holdout: \"night\": no such file or folder\n" }
+  expect_invalid("0s job ring gold\n1s job ring gold", "line 2: another job has this name")
 }
 
-test "a script whose lines end with a bare CR isn't taken for one long comment" with scenarios {
-  with_tool(() => {
-    expect run_command("run", input: "# Monday\r0s job ring gold invoicing\r") == CommandResult {
-      exit_code: 2,
-      stderr: "holdout: line 1: a line has to end with LF or CR LF\n",
-    }
-  })
+test "a script whose lines end with a bare CR isn't taken for one long comment" {
+  expect_invalid(
+    "# Monday\r0s job ring gold invoicing\r",
+    "line 1: a line has to end with LF or CR LF",
+  )
 }
 
-test "a bad command line isn't taken for an unfinished run" with scenarios {
-  with_tool(() => {
-    ran = run_command(each("melt", "run day --seed x", "generate --jobs -1"))
-    expect (ran.exit_code, ran.stdout) == (2, "")
-  })
+test "a bad command line isn't taken for an unfinished run" {
+  arguments = each("melt", "run day --seed x", "generate --jobs -1")
+  ran = holdout(arguments, files: [("day", mixed_day)])
+  expect (ran.exit_code, ran.stdout) == (2, "")
 }
 
 const bad_day: [u8] = embed "../examples/bad-day.txt"
 
-test "the bad day ends as README.md shows" with scenarios {
+test "the bad day ends as README.md shows" {
   stdout = """
     job     outcome    marker               gold       workshop   invoicing  hallmarks
     ring    committed  commit in invoicing  committed  committed  committed  -
@@ -269,12 +255,10 @@ test "the bad day ends as README.md shows" with scenarios {
     6 jobs: 3 committed, 2 aborted, 1 refused
 
     """
-  with_tool(() => {
-    expect run_command("run", input: bad_day) == CommandResult { stdout }
-  })
+  expect_output("run", bad_day, stdout)
 }
 
-test "so does the bad day with three attempts" with scenarios {
+test "so does the bad day with three attempts" {
   stdout = """
     job     outcome    attempts  marker               gold       workshop   invoicing  hallmarks
     ring    committed  1         commit in invoicing  committed  committed  committed  -
@@ -290,14 +274,12 @@ test "so does the bad day with three attempts" with scenarios {
     6 jobs: 4 committed, 1 aborted, 1 refused
 
     """
-  with_tool(() => {
-    expect run_command("run --attempts 3", input: bad_day) == CommandResult { stdout }
-  })
+  expect_output("run --attempts 3", bad_day, stdout)
 }
 
 const late_invoice: [u8] = embed "../examples/late-invoice.txt"
 
-test "the trace shows a late invoice being turned away" with scenarios {
+test "the trace shows a late invoice being turned away" {
   stdout = """
          0s  ring is submitted
        10ms  coordinator -> gold       ring: prepare
@@ -324,12 +306,10 @@ test "the trace shows a late invoice being turned away" with scenarios {
     1 job: 1 aborted
 
     """
-  with_tool(() => {
-    expect run_command("run --trace", input: late_invoice) == CommandResult { stdout }
-  })
+  expect_output("run --trace", late_invoice, stdout)
 }
 
-test "the trace shows lost, missed and repeated messages" with scenarios {
+test "the trace shows lost, missed and repeated messages" {
   input = """
     0s lose to gold
     0s repeat from gold 1s
@@ -350,12 +330,10 @@ test "the trace shows lost, missed and repeated messages" with scenarios {
       220ms  coordinator <- gold       pin: the marker says commit
       1.22s  coordinator <- gold       pin: the marker says commit
     """
-  with_tool(() => {
-    expect run_command("run --trace", input: input).stdout.cut_text("\n\n").0 == lines
-  })
+  expect holdout("run --trace", input).stdout.cut_text("\n\n").0 == lines
 }
 
-test "the trace tells a commit from a job that's declined" with scenarios {
+test "the trace tells a commit from a job that's declined" {
   input = "0s job ring gold invoicing\n1s job chain workshop hallmarks\n1s decline chain workshop"
   lines = """
          0s  ring is submitted
@@ -373,24 +351,20 @@ test "the trace tells a commit from a job that's declined" with scenarios {
       1.05s  coordinator -> workshop   chain: abort
       1.06s  coordinator <- workshop   chain: finished
     """
-  with_tool(() => {
-    expect run_command("run --trace", input: input).stdout.cut_text("\n\n").0 == lines
-  })
+  expect holdout("run --trace", input).stdout.cut_text("\n\n").0 == lines
 }
 
-test "the same seeds give the same run, and others give another" with scenarios {
-  with_tool(() => {
-    input = run_command("generate --jobs 8 --seed 2").stdout
-    expect run_command("generate --jobs 8 --seed 2") == CommandResult { stdout: input }
-    expect run_command("generate --jobs 8 --seed 3").stdout != input
+test "the same seeds give the same run, and others give another" {
+  input = holdout("generate --jobs 8 --seed 2").stdout
+  expect holdout("generate --jobs 8 --seed 2") == CommandResult { stdout: input }
+  expect holdout("generate --jobs 8 --seed 3").stdout != input
 
-    stdout = run_command("run --trace --seed 2", input: input).stdout
-    expect run_command("run --trace --seed 2", input: input) == CommandResult { stdout }
-    expect run_command("run --trace --seed 3", input: input).stdout != stdout
-  })
+  stdout = holdout("run --trace --seed 2", input).stdout
+  expect_output("run --trace --seed 2", input, stdout)
+  expect holdout("run --trace --seed 3", input).stdout != stdout
 }
 
-test "the trace tells a late invoice from the next attempt's" with scenarios {
+test "the trace tells a late invoice from the next attempt's" {
   input = """
     0ms job ring gold invoicing
     0ms delay to invoicing 155ms
@@ -427,12 +401,10 @@ test "the trace tells a late invoice from the next attempt's" with scenarios {
     1 job: 1 committed
 
     """
-  with_tool(() => {
-    expect run_command("run --attempts 3 --trace", input: input) == CommandResult { stdout }
-  })
+  expect_output("run --attempts 3 --trace", input, stdout)
 }
 
-test "a crash leads to another attempt, and a decline or a refusal doesn't" with scenarios {
+test "a crash leads to another attempt, and a decline or a refusal doesn't" {
   input = """
     0ms job ring gold workshop invoicing
     20ms job brooch gold workshop invoicing
@@ -460,12 +432,10 @@ test "a crash leads to another attempt, and a decline or a refusal doesn't" with
     5 jobs: 3 committed, 1 aborted, 1 refused
 
     """
-  with_tool(() => {
-    expect run_command("run --attempts 3", input: input) == CommandResult { stdout }
-  })
+  expect_output("run --attempts 3", input, stdout)
 }
 
-test "each attempt's reason is given, until the attempts run out" with scenarios {
+test "each attempt's reason is given, until the attempts run out" {
   input = """
     0ms crash gold
     0ms crash workshop
@@ -490,12 +460,10 @@ test "each attempt's reason is given, until the attempts run out" with scenarios
     1 job: 1 aborted
 
     """
-  with_tool(() => {
-    expect run_command("run --attempts 3", input: input) == CommandResult { stdout }
-  })
+  expect_output("run --attempts 3", input, stdout)
 }
 
-test "only the reason that's saved first decides whether a job is tried again" with scenarios {
+test "only the reason that's saved first decides whether a job is tried again" {
   input = """
     0ms job ring gold workshop invoicing
     0ms decline ring invoicing
@@ -521,12 +489,10 @@ test "only the reason that's saved first decides whether a job is tried again" w
     3 jobs: 3 aborted
 
     """
-  with_tool(() => {
-    expect run_command("run --attempts 5", input: input) == CommandResult { stdout }
-  })
+  expect_output("run --attempts 5", input, stdout)
 }
 
-test "a promise or a request from one attempt doesn't count in the next" with scenarios {
+test "a promise or a request from one attempt doesn't count in the next" {
   input = """
     0ms job ring gold invoicing
     0ms repeat from gold 65ms
@@ -547,12 +513,10 @@ test "a promise or a request from one attempt doesn't count in the next" with sc
     2 jobs: 1 committed, 1 aborted
 
     """
-  with_tool(() => {
-    expect run_command("run --attempts 2", input: input) == CommandResult { stdout }
-  })
+  expect_output("run --attempts 2", input, stdout)
 }
 
-test "a job that will be tried again is retrying, and unfinished" with scenarios {
+test "a job that will be tried again is retrying, and unfinished" {
   input = """
     0ms crash gold
     0ms job ring gold workshop invoicing
@@ -575,12 +539,10 @@ test "a job that will be tried again is retrying, and unfinished" with scenarios
     4 jobs: 1 aborting, 1 retrying, 1 undecided, 1 not started
 
     """
-  with_tool(() => {
-    expect run_command("run --attempts 2", input: input) == CommandResult { exit_code: 1, stdout }
-  })
+  expect_output("run --attempts 2", input, stdout, exit_code: 1)
 }
 
-test "one attempt is shown like any other number, and is never retrying" with scenarios {
+test "one attempt is shown like any other number, and is never retrying" {
   input = """
     0ms crash gold
     0ms job ring gold workshop invoicing
@@ -596,21 +558,17 @@ test "one attempt is shown like any other number, and is never retrying" with sc
     2 jobs: 1 committed, 1 aborting
 
     """
-  with_tool(() => {
-    expect run_command("run --attempts 1", input: input) == CommandResult { exit_code: 1, stdout }
-  })
+  expect_output("run --attempts 1", input, stdout, exit_code: 1)
 }
 
-test "any number of attempts but a whole one from 1 to 100 is a bad command line" with scenarios {
+test "any number of attempts but a whole one from 1 to 100 is a bad command line" {
   value = each("0", "101", "-1", "1.5", "1e1", "0x10", "three", "99999999999999999999", "")
-  with_tool(() => {
-    ran = run_command("run --attempts {value}", input: "0s job ring gold invoicing\n")
-    expect (ran.exit_code, ran.stdout) == (2, "")
-    expect ran.stderr.lines()[0].contains("--attempts")
-  })
+  ran = holdout("run --attempts {value}", "0s job ring gold invoicing\n")
+  expect (ran.exit_code, ran.stdout) == (2, "")
+  expect ran.stderr.lines()[0].contains("--attempts")
 }
 
-test "a cancellation aborts an unfinished job, and is too late for a finished one" with scenarios {
+test "a cancellation aborts an unfinished job, and is too late for a finished one" {
   input = """
     0ms job ring gold workshop invoicing
     0ms job chain gold workshop invoicing
@@ -627,12 +585,10 @@ test "a cancellation aborts an unfinished job, and is too late for a finished on
     2 jobs: 1 committed, 1 aborted
 
     """
-  with_tool(() => {
-    expect run_command("run", input: input) == CommandResult { stdout }
-  })
+  expect_output("run", input, stdout)
 }
 
-test "the trace shows a cancellation, and the block that's sent at once" with scenarios {
+test "the trace shows a cancellation, and the block that's sent at once" {
   input = """
     0ms job ring gold invoicing
     5ms cancel ring
@@ -654,12 +610,10 @@ test "the trace shows a cancellation, and the block that's sent at once" with sc
     1 job: 1 aborted
 
     """
-  with_tool(() => {
-    expect run_command("run --trace --attempts 3", input: input) == CommandResult { stdout }
-  })
+  expect_output("run --trace --attempts 3", input, stdout)
 }
 
-test "a cancellation and its reason outlast a crash" with scenarios {
+test "a cancellation and its reason outlast a crash" {
   input = """
     0ms crash workshop
     0ms lose to invoicing
@@ -677,12 +631,10 @@ test "a cancellation and its reason outlast a crash" with scenarios {
     1 job: 1 aborted
 
     """
-  with_tool(() => {
-    expect run_command("run --attempts 3", input: input) == CommandResult { stdout }
-  })
+  expect_output("run --attempts 3", input, stdout)
 }
 
-test "a retrying job that's cancelled is aborting, and keeps its reason" with scenarios {
+test "a retrying job that's cancelled is aborting, and keeps its reason" {
   input = """
     0ms crash workshop
     0ms job ring gold workshop invoicing
@@ -699,12 +651,10 @@ test "a retrying job that's cancelled is aborting, and keeps its reason" with sc
     2 jobs: 1 aborting, 1 retrying
 
     """
-  with_tool(() => {
-    expect run_command("run --attempts 3", input: input) == CommandResult { exit_code: 1, stdout }
-  })
+  expect_output("run --attempts 3", input, stdout, exit_code: 1)
 }
 
-test "a cancellation applies to the job's latest attempt" with scenarios {
+test "a cancellation applies to the job's latest attempt" {
   input = """
     0ms job ring gold workshop invoicing
     15ms restart coordinator
@@ -719,13 +669,10 @@ test "a cancellation applies to the job's latest attempt" with scenarios {
     1 job: 1 aborted
 
     """
-  with_tool(() => {
-    expect run_command("run --attempts 3", input: input) == CommandResult { stdout }
-  })
+  expect_output("run --attempts 3", input, stdout)
 }
 
-test "a job that's cancelled while it waits is refused as usual, or has one attempt"
-    with scenarios {
+test "a job that's cancelled while it waits is refused as usual, or has one attempt" {
   input = """
     0ms crash coordinator
     10ms job repair invoicing
@@ -746,12 +693,10 @@ test "a job that's cancelled while it waits is refused as usual, or has one atte
     3 jobs: 1 committed, 1 aborted, 1 refused
 
     """
-  with_tool(() => {
-    expect run_command("run --attempts 2", input: input) == CommandResult { stdout }
-  })
+  expect_output("run --attempts 2", input, stdout)
 }
 
-test "a cancellation has to name one job, which has come in by then" with scenarios {
+test "a cancellation has to name one job, which has come in by then" {
   (input, message) = each(
     ("0s job ring gold invoicing\n1s cancel rnig\n", "line 2: no job has this name"),
     ("0s job ring gold invoicing\n1s cancel\n", "line 2: expected TIME cancel NAME"),
@@ -760,13 +705,10 @@ test "a cancellation has to name one job, which has come in by then" with scenar
       "line 3: this would happen before the job comes in",
     ),
   )
-  with_tool(() => {
-    expect run_command("run", input: input)
-      == CommandResult { exit_code: 2, stderr: "holdout: {message}\n" }
-  })
+  expect_invalid(input, message)
 }
 
-test "a restart takes each waiting cancellation before it sends anything" with scenarios {
+test "a restart takes each waiting cancellation before it sends anything" {
   input = """
     0ms job ring gold invoicing
     15ms crash coordinator
@@ -806,12 +748,10 @@ test "a restart takes each waiting cancellation before it sends anything" with s
     2 jobs: 2 aborted
 
     """
-  with_tool(() => {
-    expect run_command("run --attempts 3 --trace", input: input) == CommandResult { stdout }
-  })
+  expect_output("run --attempts 3 --trace", input, stdout)
 }
 
-test "a cancellation changes nothing while the coordinator stays down" with scenarios {
+test "a cancellation changes nothing while the coordinator stays down" {
   input = """
     0s crash workshop
     0s job ring gold workshop invoicing
@@ -819,15 +759,13 @@ test "a cancellation changes nothing while the coordinator stays down" with scen
     3s job chain gold invoicing
 
     """
-  with_tool(() => {
-    command = "run --attempts 3 --trace"
-    ran = run_command(command, input: input + "4s cancel ring\n4s cancel chain\n")
-    expect ran == run_command(command, input: input)
-    expect ran.stdout.lines().last() == "2 jobs: 1 retrying, 1 not started"
-  })
+  command = "run --attempts 3 --trace"
+  ran = holdout(command, input + "4s cancel ring\n4s cancel chain\n")
+  expect ran == holdout(command, input)
+  expect ran.stdout.lines().last() == "2 jobs: 1 retrying, 1 not started"
 }
 
-test "a job that's invoiced although it was cancelled gets a warning" with scenarios {
+test "a job that's invoiced although it was cancelled gets a warning" {
   input = """
     0ms job ring gold invoicing
     25ms cancel ring
@@ -840,12 +778,10 @@ test "a job that's invoiced although it was cancelled gets a warning" with scena
     1 job: 1 committed
 
     """
-  with_tool(() => {
-    expect run_command("run", input: input) == CommandResult { stdout }
-  })
+  expect_output("run", input, stdout)
 }
 
-test "warnings come once each, in the rows' order, just above the totals" with scenarios {
+test "warnings come once each, in the rows' order, just above the totals" {
   input = """
     0ms job ring gold workshop invoicing
     15ms restart coordinator
@@ -875,12 +811,10 @@ test "warnings come once each, in the rows' order, just above the totals" with s
     5 jobs: 3 committed, 1 aborted, 1 refused
 
     """
-  with_tool(() => {
-    expect run_command("run --attempts 3", input: input) == CommandResult { stdout }
-  })
+  expect_output("run --attempts 3", input, stdout)
 }
 
-test "a committing job gets its warning even if the cancellation is still waiting" with scenarios {
+test "a committing job gets its warning even if the cancellation is still waiting" {
   input = """
     0ms crash hallmarks
     0ms job ring gold invoicing
@@ -901,25 +835,18 @@ test "a committing job gets its warning even if the cancellation is still waitin
     3 jobs: 1 committing, 1 undecided, 1 not started
 
     """
-  with_tool(() => {
-    expect run_command("run", input: input) == CommandResult { exit_code: 1, stdout }
-  })
+  expect_output("run", input, stdout, exit_code: 1)
 }
 
-test "one name that's typed in two ways is a repeat" with scenarios {
+test "one name that's typed in two ways is a repeat" {
   (input, line_number) = each(
     ("0s job caf\u{e9} gold invoicing\n1s job ring gold\n2s job cafe\u{301} gold invoicing\n", 3),
     ("0s job ring\u{200b} gold invoicing\n0s job ring gold invoicing\n", 2),
   )
-  with_tool(() => {
-    expect run_command("run", input: input) == CommandResult {
-      exit_code: 2,
-      stderr: "holdout: line {line_number}: another job has this name\n",
-    }
-  })
+  expect_invalid(input, "line {line_number}: another job has this name")
 }
 
-test "names that are only alike are told apart, and printed as they were written" with scenarios {
+test "names that are only alike are told apart, and printed as they were written" {
   input = """
     0ms job Gold gold invoicing
     0ms job gold-ring gold invoicing
@@ -943,38 +870,28 @@ test "names that are only alike are told apart, and printed as they were written
     7 jobs: 6 committed, 1 aborted
 
     """
-  with_tool(() => {
-    expect run_command("run", input: input) == CommandResult { stdout }
-  })
+  expect_output("run", input, stdout)
 }
 
-test "a cancellation or a decline has to spell the name byte for byte" with scenarios {
+test "a cancellation or a decline has to spell the name byte for byte" {
   (line, message) = each(
     ("5ms cancel cafe\u{301}", "no job has this name"),
     ("5ms cancel caf\u{e9}\u{200b}", "no job has this name"),
     ("5ms decline cafe\u{301} gold", "no job has this name and this system"),
   )
-  with_tool(() => {
-    expect run_command("run", input: "0s job caf\u{e9} gold invoicing\n{line}\n")
-      == CommandResult { exit_code: 2, stderr: "holdout: line 2: {message}\n" }
-  })
+  expect_invalid("0s job caf\u{e9} gold invoicing\n{line}\n", "line 2: {message}")
 }
 
-test "a job line with no name doesn't lose its first system" with scenarios {
+test "a job line with no name doesn't lose its first system" {
   line = each("0s job gold workshop invoicing", "0s job invoicing hallmarks gold")
-  with_tool(() => {
-    expect run_command("run --trace", input: "0s job ring gold invoicing\n{line}\n")
-      == CommandResult {
-        exit_code: 2,
-        stderr: "holdout: line 2: a job needs a name, which can't be a system's\n",
-      }
-  })
+  expect_invalid(
+    "0s job ring gold invoicing\n{line}\n",
+    "line 2: a job needs a name, which can't be a system's",
+  )
 }
 
-test "the totals of a long day are plain digits" with scenarios {
-  with_tool(() => {
-    input = run_command("generate --jobs 2000 --seed 1").stdout
-    expect run_command("run", input: input).stdout.lines().last()
-      == "2000 jobs: 1389 committed, 417 aborted, 194 refused"
-  })
+test "the totals of a long day are plain digits" {
+  input = holdout("generate --jobs 2000 --seed 1").stdout
+  expect holdout("run", input).stdout.lines().last()
+    == "2000 jobs: 1389 committed, 417 aborted, 194 refused"
 }
