@@ -14,18 +14,18 @@ const mixed_day = """
   """
 
 // Runs the real `main` on a new simulated machine, which has just these files.
-fn holdout(arguments: Str, input: [u8] = [], files: [(Str, [u8])] = []) -> CommandResult {
+pub fn holdout(arguments: Str, input: [u8] = [], files: [(Str, [u8])] = []) -> CommandResult {
   var ran = CommandResult {}
   scenarios.run(main, autostart: false, files: files, () => { ran = run_command(arguments, input) })
   ran
 }
 
-fn expect_output(arguments: Str, input: [u8], stdout: Str, exit_code: Int = 0) {
+pub fn expect_output(arguments: Str, input: [u8], stdout: Str, exit_code: Int = 0) {
   expect holdout(arguments, input) == CommandResult { exit_code, stdout }
 }
 
 // An invalid script gets its message and prints nothing else, not even a trace.
-fn expect_invalid(input: [u8], message: Str) {
+pub fn expect_invalid(input: [u8], message: Str) {
   for arguments in ["run", "run --trace"] {
     expect holdout(arguments, input)
       == CommandResult { exit_code: 2, stderr: "holdout: {message}\n" }
@@ -99,13 +99,6 @@ test "a job isn't finished until the coordinator has heard that it is" {
   expect_output("run", input, stdout, exit_code: 1)
 }
 
-test "a job with two holdouts is refused, whatever kind of space follows its name" {
-  space = each(" ", "\t", "\u{a0}", "\u{202f}", "\u{3000}")
-  ran = holdout("run", "0s job tiara{space}hallmarks gold invoicing")
-  expect ran.stdout.cut_text("\n\n").1
-    == "tiara is refused: neither hallmarks nor invoicing can prepare\n1 job: 1 refused\n"
-}
-
 test "a job that names all four systems is refused" {
   stdout = """
     job    outcome  marker  gold  workshop  invoicing  hallmarks
@@ -148,89 +141,6 @@ test "a job commits in just the systems that its line names, or is refused" (
   row = holdout("run", input).stdout.lines()[1].words().list()
   expect row[1] == if is_refused { "refused" } else { "committed" }
   expect row.last_items(4) == cells
-}
-
-test "a job may go by its order number" {
-  stdout = """
-    job       outcome    marker               gold       workshop  invoicing  hallmarks
-    order#12  committed  commit in invoicing  committed  -         committed  -
-
-    1 job: 1 committed
-
-    """
-  expect_output("run", "0s job order#12 gold invoicing\n", stdout)
-}
-
-test "names that differ only after a number sign are told apart, and printed whole" {
-  input = """
-    0s job order#12 gold workshop invoicing
-    0s job order#13 gold workshop invoicing
-    0s decline order#13 gold
-    1s job order# gold invoicing hallmarks
-
-    """
-  stdout = """
-    job       outcome    marker               gold       workshop   invoicing  hallmarks
-    order#12  committed  commit in invoicing  committed  committed  committed  -
-    order#13  aborted    abort in invoicing   aborted    aborted    aborted    -
-    order#    refused    none                 -          -          -          -
-
-    order# is refused: neither invoicing nor hallmarks can prepare
-    3 jobs: 1 committed, 1 aborted, 1 refused
-
-    """
-  expect_output("run", input, stdout)
-
-  trace = holdout("run --trace", input).stdout.lines()
-  expect trace.has("     0s  order#12 is submitted")
-  expect trace.has("   20ms  coordinator <- gold       order#13: declined")
-  expect trace.has("     1s  order# is refused: neither invoicing nor hallmarks can prepare")
-}
-
-test "a comment begins a line, or follows a byte order mark or a space" {
-  input = "\u{feff}#Monday\r\n"
-    + "  #0s job ghost gold\n"
-    + "0s job a#1 gold invoicing #hallmarks\n"
-    + "0s job a#2 gold workshop\t# see a#1\n"
-    + "0s job a##3 workshop hallmarks\u{a0}#invoicing\n"
-  stdout = """
-    job   outcome    marker               gold       workshop   invoicing  hallmarks
-    a#1   committed  commit in invoicing  committed  -          committed  -
-    a#2   committed  commit in workshop   committed  committed  -          -
-    a##3  committed  commit in hallmarks  -          committed  -          committed
-
-    3 jobs: 3 committed
-
-    """
-  expect_output("run", input, stdout)
-}
-
-test "a number sign spoils any other word, and can't begin a name" {
-  (input, message) = each(
-    (
-      "0s job ring gold invoicing#old hallmarks\n",
-      "line 1: the systems are gold, workshop, invoicing and hallmarks",
-    ),
-    (
-      "0s job ring gold invoicing\n0s noise 20%#note\n",
-      "line 2: expected TIME noise PERCENT, from 0% to 100%",
-    ),
-    ("0s job #12 gold\n", "line 1: expected TIME job NAME SYSTEM..."),
-  )
-  expect_invalid(input, message)
-}
-
-test "a script that can't be read runs nothing" {
-  expect holdout("run night")
-    == CommandResult { exit_code: 2, stderr: "holdout: \"night\": no such file or folder\n" }
-  expect_invalid("0s job ring gold\n1s job ring gold", "line 2: another job has this name")
-}
-
-test "a script whose lines end with a bare CR isn't taken for one long comment" {
-  expect_invalid(
-    "# Monday\r0s job ring gold invoicing\r",
-    "line 1: a line has to end with LF or CR LF",
-  )
 }
 
 test "a bad command line isn't taken for an unfinished run" {
@@ -696,18 +606,6 @@ test "a job that's cancelled while it waits is refused as usual, or has one atte
   expect_output("run --attempts 2", input, stdout)
 }
 
-test "a cancellation has to name one job, which has come in by then" {
-  (input, message) = each(
-    ("0s job ring gold invoicing\n1s cancel rnig\n", "line 2: no job has this name"),
-    ("0s job ring gold invoicing\n1s cancel\n", "line 2: expected TIME cancel NAME"),
-    (
-      "0s job chain gold\n1s job ring gold invoicing\n500ms cancel ring\n",
-      "line 3: this would happen before the job comes in",
-    ),
-  )
-  expect_invalid(input, message)
-}
-
 test "a restart takes each waiting cancellation before it sends anything" {
   input = """
     0ms job ring gold invoicing
@@ -836,58 +734,6 @@ test "a committing job gets its warning even if the cancellation is still waitin
 
     """
   expect_output("run", input, stdout, exit_code: 1)
-}
-
-test "one name that's typed in two ways is a repeat" {
-  (input, line_number) = each(
-    ("0s job caf\u{e9} gold invoicing\n1s job ring gold\n2s job cafe\u{301} gold invoicing\n", 3),
-    ("0s job ring\u{200b} gold invoicing\n0s job ring gold invoicing\n", 2),
-  )
-  expect_invalid(input, "line {line_number}: another job has this name")
-}
-
-test "names that are only alike are told apart, and printed as they were written" {
-  input = """
-    0ms job Gold gold invoicing
-    0ms job gold-ring gold invoicing
-    0ms job coordinator gold invoicing
-    0ms job ring gold invoicing
-    0ms job Ring gold invoicing
-    0ms job cafe gold invoicing
-    0ms job cafe\u{301} gold invoicing
-    5ms cancel cafe\u{301}
-    """
-  stdout = """
-    job          outcome    marker               gold       workshop  invoicing  hallmarks
-    Gold         committed  commit in invoicing  committed  -         committed  -
-    gold-ring    committed  commit in invoicing  committed  -         committed  -
-    coordinator  committed  commit in invoicing  committed  -         committed  -
-    ring         committed  commit in invoicing  committed  -         committed  -
-    Ring         committed  commit in invoicing  committed  -         committed  -
-    cafe         committed  commit in invoicing  committed  -         committed  -
-    cafe\u{301}         aborted    abort in invoicing   aborted    -         aborted    -
-
-    7 jobs: 6 committed, 1 aborted
-
-    """
-  expect_output("run", input, stdout)
-}
-
-test "a cancellation or a decline has to spell the name byte for byte" {
-  (line, message) = each(
-    ("5ms cancel cafe\u{301}", "no job has this name"),
-    ("5ms cancel caf\u{e9}\u{200b}", "no job has this name"),
-    ("5ms decline cafe\u{301} gold", "no job has this name and this system"),
-  )
-  expect_invalid("0s job caf\u{e9} gold invoicing\n{line}\n", "line 2: {message}")
-}
-
-test "a job line with no name doesn't lose its first system" {
-  line = each("0s job gold workshop invoicing", "0s job invoicing hallmarks gold")
-  expect_invalid(
-    "0s job ring gold invoicing\n{line}\n",
-    "line 2: a job needs a name, which can't be a system's",
-  )
 }
 
 test "the totals of a long day are plain digits" {
