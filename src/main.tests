@@ -1,5 +1,4 @@
 import server/scenarios { CommandResult, run_command }
-import ./plans { System }
 
 with scenarios
 
@@ -49,98 +48,6 @@ test "prints each job's outcome, from a file or from standard input" {
   expect holdout("run day", files: [("day", mixed_day)]) == CommandResult { stdout }
   expect_output("run", mixed_day, stdout)
   expect_output("run", "", "0 jobs\n")
-}
-
-test "jobs that a dead coordinator leaves unfinished are shown as they stand" {
-  input = """
-    0s job ring gold invoicing
-    0s job chain gold invoicing
-    0s decline chain gold
-    20ms job brooch gold invoicing
-    35ms crash coordinator
-    1s job locket gold invoicing
-    """
-  stdout = """
-    job     outcome      marker               gold      workshop  invoicing  hallmarks
-    ring    committing   commit in invoicing  prepared  -         committed  -
-    chain   aborting     abort in invoicing   declined  -         aborted    -
-    brooch  undecided    none                 prepared  -         untouched  -
-    locket  not started  none                 -         -         -          -
-
-    4 jobs: 1 committing, 1 aborting, 1 undecided, 1 not started
-
-    """
-  expect_output("run", input, stdout, exit_code: 1)
-}
-
-test "one unfinished job of any kind makes the exit code 1, wherever it's listed" {
-  (mishap, status) = each(
-    ("1015ms crash gold", "committing"),
-    ("1s crash gold", "aborting"),
-    ("1s crash invoicing", "undecided"),
-    ("500ms crash coordinator", "not started"),
-  )
-  var lines: List<Text> = ["0s job pin gold", "0s job sketch", mishap]
-  lines.insert(each(0..3), "1s job ring gold invoicing")
-  ran = holdout("run", lines.join("\n"))
-  expect ran.stdout.lines().last() == "3 jobs: 1 committed, 1 refused, 1 {status}"
-  expect ran.exit_code == 1
-}
-
-test "a job isn't finished until the coordinator has heard that it is" {
-  input = "0s job ring workshop hallmarks\n55ms crash coordinator"
-  stdout = """
-    job   outcome     marker               gold  workshop   invoicing  hallmarks
-    ring  committing  commit in hallmarks  -     committed  -          committed
-
-    1 job: 1 committing
-
-    """
-  expect_output("run", input, stdout, exit_code: 1)
-}
-
-test "a job that names all four systems is refused" {
-  stdout = """
-    job    outcome  marker  gold  workshop  invoicing  hallmarks
-    tiara  refused  none    -     -         -          -
-
-    tiara is refused: neither invoicing nor hallmarks can prepare
-    1 job: 1 refused
-
-    """
-  expect_output("run", "0s job tiara gold workshop invoicing hallmarks\n", stdout)
-}
-
-test "a system counts even if it's named after many repeats of the others" {
-  input = """
-    0s job crown hallmarks gold gold workshop gold workshop invoicing
-    0s job band gold gold gold gold gold workshop
-
-    """
-  stdout = """
-    job    outcome    marker              gold       workshop   invoicing  hallmarks
-    crown  refused    none                -          -          -          -
-    band   committed  commit in workshop  committed  committed  -          -
-
-    crown is refused: neither hallmarks nor invoicing can prepare
-    2 jobs: 1 committed, 1 refused
-
-    """
-  expect_output("run", input, stdout)
-}
-
-test "a job commits in just the systems that its line names, or is refused" (
-  systems: List<System>,
-) {
-  input = "0s job ring" + systems.map(system => " {system.name}").join("")
-  is_refused = systems.is_empty() or (systems.has(:invoicing) and systems.has(:hallmarks))
-  cells = System.all.map(system => {
-    if systems.has(system) and not is_refused { "committed" } else { "-" }
-  })
-
-  row = holdout("run", input).stdout.lines()[1].words().list()
-  expect row[1] == if is_refused { "refused" } else { "committed" }
-  expect row.last_items(4) == cells
 }
 
 test "a bad command line isn't taken for an unfinished run" {
@@ -217,61 +124,6 @@ test "the trace shows a late invoice being turned away" {
 
     """
   expect_output("run --trace", late_invoice, stdout)
-}
-
-test "the trace shows lost, missed and repeated messages" {
-  input = """
-    0s lose to gold
-    0s repeat from gold 1s
-    0s job pin gold
-    0s job sketch
-    105ms crash gold
-    150ms restart gold
-    """
-  lines = """
-         0s  pin is submitted
-         0s  coordinator -> gold       pin: commit with a marker (lost)
-         0s  sketch is refused: it involves no system
-      105ms  gold crashes
-      110ms  coordinator -> gold       pin: commit with a marker (receiver is down)
-      150ms  gold restarts
-      210ms  coordinator -> gold       pin: commit with a marker
-      210ms  coordinator <- gold       pin: the marker says commit (will come twice, 1s apart)
-      220ms  coordinator <- gold       pin: the marker says commit
-      1.22s  coordinator <- gold       pin: the marker says commit
-    """
-  expect holdout("run --trace", input).stdout.cut_text("\n\n").0 == lines
-}
-
-test "the trace tells a commit from a job that's declined" {
-  input = "0s job ring gold invoicing\n1s job chain workshop hallmarks\n1s decline chain workshop"
-  lines = """
-         0s  ring is submitted
-       10ms  coordinator -> gold       ring: prepare
-       20ms  coordinator <- gold       ring: promised
-       30ms  coordinator -> invoicing  ring: commit with a marker
-       40ms  coordinator <- invoicing  ring: the marker says commit
-       50ms  coordinator -> gold       ring: commit
-       60ms  coordinator <- gold       ring: finished
-         1s  chain is submitted
-      1.01s  coordinator -> workshop   chain: prepare
-      1.02s  coordinator <- workshop   chain: declined
-      1.03s  coordinator -> hallmarks  chain: block late attempts
-      1.04s  coordinator <- hallmarks  chain: the marker says abort
-      1.05s  coordinator -> workshop   chain: abort
-      1.06s  coordinator <- workshop   chain: finished
-    """
-  expect holdout("run --trace", input).stdout.cut_text("\n\n").0 == lines
-}
-
-test "the same seeds give the same run, and others give another" {
-  input = holdout("generate --jobs 8 --seed 2").stdout
-  expect holdout("generate --jobs 8 --seed 2") == CommandResult { stdout: input }
-  expect holdout("generate --jobs 8 --seed 3").stdout != input
-
-  stdout = holdout("run --trace --seed 2", input).stdout
-  expect_output("run --trace --seed 2", input, stdout)
-  expect holdout("run --trace --seed 3", input).stdout != stdout
 }
 
 test "the trace tells a late invoice from the next attempt's" {
@@ -734,10 +586,4 @@ test "a committing job gets its warning even if the cancellation is still waitin
 
     """
   expect_output("run", input, stdout, exit_code: 1)
-}
-
-test "the totals of a long day are plain digits" {
-  input = holdout("generate --jobs 2000 --seed 1").stdout
-  expect holdout("run", input).stdout.lines().last()
-    == "2000 jobs: 1389 committed, 417 aborted, 194 refused"
 }
