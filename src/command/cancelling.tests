@@ -261,3 +261,76 @@ test "a committing job gets its warning even if the cancellation is still waitin
     """
   expect_output("run", input, stdout, exit_code: 1)
 }
+
+test "a restart blocks the cancelled jobs, open or waiting, and starts the others as usual" {
+  input = """
+    30ms cancel chain
+    0ms job ring gold invoicing
+    15ms crash coordinator
+    20ms job chain workshop hallmarks
+    20ms job pin gold
+    40ms cancel ring
+    50ms cancel chain
+    500ms restart coordinator
+
+    """
+  stdout = """
+         0s  ring is submitted
+       10ms  coordinator -> gold       ring: prepare
+       15ms  coordinator crashes
+       20ms  coordinator <- gold       ring: promised (receiver is down)
+      500ms  coordinator restarts
+      500ms  coordinator is asked to cancel chain
+      500ms  coordinator is asked to cancel ring
+      500ms  coordinator is asked to cancel chain
+      500ms  chain is submitted
+      500ms  pin is submitted
+      510ms  coordinator -> invoicing  ring: block late attempts
+      510ms  coordinator -> hallmarks  chain: block late attempts
+      510ms  coordinator -> gold       pin: commit with a marker
+      520ms  coordinator <- invoicing  ring: the marker says abort
+      520ms  coordinator <- hallmarks  chain: the marker says abort
+      520ms  coordinator <- gold       pin: the marker says commit
+      530ms  coordinator -> gold       ring: abort
+      530ms  coordinator -> workshop   chain: abort
+      540ms  coordinator <- gold       ring: finished
+      540ms  coordinator <- workshop   chain: finished
+
+    job    outcome    attempts  marker              gold       workshop  invoicing  hallmarks
+    ring   aborted    1         abort in invoicing  aborted    -         aborted    -
+    chain  aborted    1         abort in hallmarks  -          aborted   -          aborted
+    pin    committed  1         commit in gold      committed  -         -          -
+
+    ring aborted on attempt 1: cancelled
+    chain aborted on attempt 1: cancelled
+    3 jobs: 1 committed, 2 aborted
+
+    """
+  expect_output("run --trace --attempts 3", input, stdout)
+}
+
+test "a cancellation saves a decline as the reason, unless a crash has already wiped it" {
+  input = """
+    0ms crash invoicing
+    0ms decline ring gold
+    0ms decline chain gold
+    0ms job ring gold invoicing
+    0ms job chain gold invoicing
+    50ms cancel ring
+    100ms restart coordinator
+    200ms cancel chain
+    1000ms restart invoicing
+
+    """
+  stdout = """
+    job    outcome  attempts  marker              gold     workshop  invoicing  hallmarks
+    ring   aborted  1         abort in invoicing  aborted  -         aborted    -
+    chain  aborted  1         abort in invoicing  aborted  -         aborted    -
+
+    ring aborted on attempt 1: declined by gold
+    chain aborted on attempt 1: cancelled
+    2 jobs: 2 aborted
+
+    """
+  expect_output("run --attempts 3", input, stdout)
+}

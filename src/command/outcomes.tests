@@ -1,6 +1,5 @@
-// The table, the totals and the exit code, for jobs that commit, are refused or are left
-// unfinished.
-import server/scenarios
+// The table, the totals and the exit code, for jobs that commit, are refused or are unfinished.
+import server/scenarios { CommandResult }
 import ../main { expect_output, holdout }
 import ../plans { System }
 
@@ -102,4 +101,41 @@ test "the totals of a long day are plain digits" {
   input = holdout("generate --jobs 2000 --seed 1").stdout
   expect holdout("run", input).stdout.lines().last()
     == "2000 jobs: 1389 committed, 417 aborted, 194 refused"
+}
+
+test "rows come in the order of the script's lines, and refusals in order of time" {
+  input = """
+    500ms job ring invoicing gold workshop
+    400ms job sketch
+    0ms job repair workshop gold
+    100ms job tiara hallmarks invoicing
+
+    """
+  stdout = """
+    job     outcome    marker               gold       workshop   invoicing  hallmarks
+    ring    committed  commit in invoicing  committed  committed  committed  -
+    sketch  refused    none                 -          -          -          -
+    repair  committed  commit in gold       committed  committed  -          -
+    tiara   refused    none                 -          -          -          -
+
+    tiara is refused: neither hallmarks nor invoicing can prepare
+    sketch is refused: it involves no system
+    4 jobs: 2 committed, 2 refused
+
+    """
+  expect holdout("run day.txt", files: [("day.txt", input)]) == CommandResult { stdout }
+}
+
+test "a script with mishaps but no jobs prints no table" {
+  input = """
+    # A quiet day
+    0s noise 20%
+    1s crash gold
+
+    """
+  stdout = """
+    0 jobs
+
+    """
+  expect_output("run --attempts 2", input, stdout)
 }

@@ -68,3 +68,14 @@ test "a cancellation has to name one job, which has come in by then" {
   )
   expect_invalid(input, message)
 }
+
+test "the first bad or repeated line is reported before a decline that matches no job" {
+  input = """
+    0s decline brooch gold
+    0s job ring gold invoicing
+    1s job ring gold
+    2s job chain silver
+
+    """
+  expect_invalid(input, "line 3: another job has this name")
+}

@@ -1,6 +1,6 @@
 // What `--trace` prints for each kind of message and fault.
 import server/scenarios
-import ../main { holdout }
+import ../main { expect_output, holdout }
 
 with scenarios
 
@@ -47,4 +47,37 @@ test "the trace shows lost, missed and repeated messages" {
       1.22s  coordinator <- gold       pin: the marker says commit
     """
   expect holdout("run --trace", input).stdout.cut_text("\n\n").0 == lines
+}
+
+test "the trace shows a preparer being asked again after a loss and after an outage" {
+  input = """
+    0ms lose to gold
+    0ms repeat from invoicing 300ms
+    0ms job ring gold invoicing
+    145ms crash gold
+    180ms restart gold
+
+    """
+  stdout = """
+         0s  ring is submitted
+         0s  coordinator -> gold       ring: prepare (lost)
+      110ms  coordinator -> gold       ring: prepare
+      120ms  coordinator <- gold       ring: promised
+      130ms  coordinator -> invoicing  ring: commit with a marker
+      130ms  coordinator <- invoicing  ring: the marker says commit (will come twice, 300ms apart)
+      140ms  coordinator <- invoicing  ring: the marker says commit
+      145ms  gold crashes
+      150ms  coordinator -> gold       ring: commit (receiver is down)
+      180ms  gold restarts
+      210ms  coordinator -> gold       ring: commit
+      220ms  coordinator <- gold       ring: finished
+      440ms  coordinator <- invoicing  ring: the marker says commit
+
+    job   outcome    marker               gold       workshop  invoicing  hallmarks
+    ring  committed  commit in invoicing  committed  -         committed  -
+
+    1 job: 1 committed
+
+    """
+  expect_output("run --trace", input, stdout)
 }
