@@ -137,7 +137,7 @@ test "from every state, the spec's job can finish, and ends everywhere as its ma
   explore([:gold, :workshop, :invoicing])
 }
 
-test "so can a job with no holdout, or with no preparer" {
+test "from every state, a job with no holdout or no preparer can finish as its marker says" {
   explore([:gold, :workshop])
   explore([:hallmarks])
 }

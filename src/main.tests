@@ -33,7 +33,7 @@ const mixed_day = """
   35ms restart coordinator
   """
 
-test "prints each job's outcome, from a file or from standard input" {
+test "run prints each job's outcome, for a script from a file or from standard input" {
   stdout = """
     job     outcome    marker               gold       workshop   invoicing  hallmarks
     ring    committed  commit in invoicing  committed  committed  committed  -
@@ -77,7 +77,7 @@ test "the bad day ends as README.md shows" {
   expect_output("run", bad_day, stdout)
 }
 
-test "so does the bad day with three attempts" {
+test "with three attempts, the bad day ends as README.md shows" {
   stdout = """
     job     outcome    attempts  marker               gold       workshop   invoicing  hallmarks
     ring    committed  1         commit in invoicing  committed  committed  committed  -

@@ -30,7 +30,7 @@ test "just the cancelled jobs that are shown as committed or committing get a wa
   check_warnings(script_of(drawn), max_attempts, shows_attempts)
 }
 
-test "that's so whenever the cancellation comes, and whichever node goes down for good" {
+test "warnings match the rows, whenever the cancellation comes and whichever node stays down" {
   script = scripts.parse("""
     0s job ring gold {each("workshop", "hallmarks")}
     0s job chain gold invoicing

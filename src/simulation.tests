@@ -274,7 +274,7 @@ test "a run doesn't end while anything could still be done, whichever nodes stay
   check_nothing_left_to_do([Line { at: 0s, action: :noise(noise) }] + script_of(drawn), seed)
 }
 
-test "nor does a run that tries jobs again" (
+test "a run that tries jobs again doesn't end while anything could still be done" (
   drawn: List<DrawnLine>,
   noise: Percent,
   seed: Int,
@@ -284,7 +284,7 @@ test "nor does a run that tries jobs again" (
   check_nothing_left_to_do(script, seed, max_attempts)
 }
 
-test "nor does it if a system dies at any step of a job, on a bad network" {
+test "a run doesn't end too soon if a system dies at any step of a job, on a bad network" {
   crash = "{each(0, 15, 35, 55, 1005, 1025)}ms crash {each("gold", "workshop", "invoicing")}"
   script = scripts.parse("{crash}\n{each(0, 35)}ms noise 100%\n0s job ring gold workshop invoicing")
   for seed in 0..50 { check_nothing_left_to_do(script, seed) }
@@ -313,11 +313,14 @@ test "a run matches, event for event, a plain simulator that keeps asking for ye
   compare_with_plain(script_of(drawn))
 }
 
-test "so does a run that tries jobs again" (drawn: List<DrawnLine>, max_attempts: AttemptNumber) {
+test "a run that tries jobs again matches the plain simulator" (
+  drawn: List<DrawnLine>,
+  max_attempts: AttemptNumber,
+) {
   compare_with_plain(script_of(drawn), max_attempts)
 }
 
-test "so does a restart at any moment around the start of the next attempt" {
+test "a restart at any moment around the next attempt's start matches the plain simulator" {
   script = """
     0s job ring gold workshop invoicing
     15ms restart coordinator
@@ -328,7 +331,7 @@ test "so does a restart at any moment around the start of the next attempt" {
   compare_with_plain(scripts.parse(script), 3)
 }
 
-test "so does a restart that finds both open jobs and new ones, around ties in time" {
+test "a restart that finds open jobs and new ones, around tied times, matches the plain simulator" {
   script = """
     {each(20, 30, 100)}ms restart coordinator
     0s job ring gold workshop invoicing
@@ -342,7 +345,7 @@ test "so does a restart that finds both open jobs and new ones, around ties in t
   compare_with_plain(scripts.parse(script))
 }
 
-test "so does a link that loses messages for weeks, or until the clock can count no further" {
+test "losing messages for weeks, or until the clock's end, matches the plain simulator" {
   losses = "0s lose from invoicing\n".repeat(each(169, 400))
   compare_with_plain(scripts.parse("{losses}0s job ring gold workshop invoicing"))
   expect_outcome(losses, :commit)
