@@ -9,10 +9,20 @@ import ./scripts
 
 const ring = Attempt.first("ring")
 
-// Runs the spec's job. With no faults, it's prepared at 10ms, invoiced at 30ms and committed at
+fn run_traced(script: [Line], seed: Int = 1, max_attempts: AttemptNumber = 1) -> (Ending, Trace) {
+  var trace: Trace = []
+  ending = run(script, seed, (at, observation) => trace.push((at, observation)), max_attempts)
+  (ending, trace)
+}
+
+// This is the spec's job. With no faults, it's prepared at 10ms, invoiced at 30ms and committed at
 // 50ms, and the coordinator hears of each 10ms later.
+fn ring_script(faults: Str) -> List<Line> {
+  scripts.parse("{faults}\n0s job ring gold workshop invoicing")
+}
+
 fn run_ring(faults: Str) -> Cluster {
-  run(scripts.parse("{faults}\n0s job ring gold workshop invoicing"), 1, (_, _) => {}).cluster
+  run(ring_script(faults), 1, (_, _) => {}).cluster
 }
 
 fn ring_work(cluster: Cluster) -> List<Work> {
@@ -138,14 +148,10 @@ const overdue_block = Request.block(:timed_out(SystemSet.of([:invoicing])))
 
 // The times in milliseconds at which the ring's request was sent, to a system that was down.
 fn unheard_at(faults: Str, request: Request) -> List<Int> {
-  var times = List<Int>()
-  _ = run(scripts.parse("{faults}\n0s job ring gold workshop invoicing"), 1, (at, observation) => {
-    if observation is :missed(message) and message.body == :request(request) {
-      times.push((at - 10ms).ms())
-    }
-  })
-
-  times
+  (_, trace) = run_traced(ring_script(faults))
+  trace
+    .filter(((_, seen)) => seen is :missed(message) and message.body == :request(request))
+    .map(((at, _)) => (at - 10ms).ms())
 }
 
 test "a request is repeated every 100ms, and then after a tenth of the time so far" {
@@ -270,18 +276,10 @@ test "a run doesn't end while anything could still be done, whichever nodes stay
   drawn: List<DrawnLine>,
   noise: Percent,
   seed: Int,
-) {
-  check_nothing_left_to_do([Line { at: 0s, action: :noise(noise) }] + script_of(drawn), seed)
-}
-
-test "a run that tries jobs again doesn't end while anything could still be done" (
-  drawn: List<DrawnLine>,
-  noise: Percent,
-  seed: Int,
-  max_attempts: AttemptNumber,
+  drawn_limit: AttemptNumber,
 ) {
   script = [Line { at: 0s, action: :noise(noise) }] + script_of(drawn)
-  check_nothing_left_to_do(script, seed, max_attempts)
+  for max_attempts in [1, drawn_limit] { check_nothing_left_to_do(script, seed, max_attempts) }
 }
 
 test "a run doesn't end too soon if a system dies at any step of a job, on a bad network" {
@@ -301,23 +299,16 @@ fn without_hopeless_requests(trace: Trace, script: [Line]) -> Trace {
 }
 
 fn compare_with_plain(script: [Line], max_attempts: AttemptNumber = 1) {
-  var trace: Trace = []
-  _ = run(script, 1, (at, observation) => trace.push((at, observation)), max_attempts)
+  (_, trace) = run_traced(script, max_attempts: max_attempts)
   expect without_hopeless_requests(trace, script)
     == without_hopeless_requests(plain_simulation.trace_of(script, max_attempts), script)
 }
 
 test "a run matches, event for event, a plain simulator that keeps asking for years" (
   drawn: List<DrawnLine>,
+  drawn_limit: AttemptNumber,
 ) {
-  compare_with_plain(script_of(drawn))
-}
-
-test "a run that tries jobs again matches the plain simulator" (
-  drawn: List<DrawnLine>,
-  max_attempts: AttemptNumber,
-) {
-  compare_with_plain(script_of(drawn), max_attempts)
+  for max_attempts in [1, drawn_limit] { compare_with_plain(script_of(drawn), max_attempts) }
 }
 
 test "a restart at any moment around the next attempt's start matches the plain simulator" {
@@ -331,7 +322,7 @@ test "a restart at any moment around the next attempt's start matches the plain 
   compare_with_plain(scripts.parse(script), 3)
 }
 
-test "a restart that finds open jobs and new ones, around tied times, matches the plain simulator" {
+test "a restart with open and new jobs, around tied times, matches the plain simulator" {
   script = """
     {each(20, 30, 100)}ms restart coordinator
     0s job ring gold workshop invoicing
@@ -357,10 +348,10 @@ test "each attempt has its own second of patience, and the last is the one that'
   // Ten invoices are lost in each attempt, and then its block is answered in 20ms.
   losses = List.filled_by(101, index => "{index * 1020}ms lose to invoicing\n".repeat(10))
   script = scripts.parse(losses.join("") + "0s job ring invoicing")
-  var starts = List<(Int, Duration)>()
-  _ = run(script, 1, (at, observation) => {
-    if observation is :submitted(attempt) { starts.push((attempt.number, at)) }
-  }, max_attempts)
+  (_, trace) = run_traced(script, max_attempts: max_attempts)
+  starts = trace.filter_map(((at, seen)) => {
+    if seen is :submitted(attempt) { (Int(attempt.number), at) } else { none }
+  })
 
   expect starts == List.filled_by(max_attempts, index => (index + 1, 1020ms * index))
 }
@@ -413,8 +404,7 @@ test "on a bad day, each job commits once, is declined or has all its attempts, 
 ) {
   max_attempts: AttemptNumber = each(1, 3)
   script = generator.generate(seed, 10) + [Line { at: 0s, action: :noise(noise) }]
-  var trace: Trace = []
-  ending = run(script, seed, (at, observation) => trace.push((at, observation)), max_attempts)
+  (ending, trace) = run_traced(script, seed, max_attempts)
   for job in ending.jobs.filter(name => not ending.refusals.has(name)) {
     var is_over = false
     for number in 1..=max_attempts + 1 {
@@ -479,8 +469,7 @@ test "on a bad day, a cancelled job finishes, holds no promise and is never trie
     })
   }
 
-  var trace: Trace = []
-  ending = run(script, seed, (at, observation) => trace.push((at, observation)), 3)
+  (ending, trace) = run_traced(script, seed, max_attempts: 3)
   expect trace.count(((_, seen)) => seen is :asked_to_cancel(_)) == 10
   for job in ending.jobs.filter(name => not ending.refusals.has(name)) {
     check_cancelled(job, ending.cluster, script, trace)
@@ -500,8 +489,8 @@ test "a cancellation at any moment around the next attempt's start makes the ope
     """)
   compare_with_plain(script, 3)
 
-  var trace: Trace = []
-  cluster = run(script, 1, (at, observation) => trace.push((at, observation)), 3).cluster
+  (ending, trace) = run_traced(script, max_attempts: 3)
+  cluster = ending.cluster
   check_cancelled("ring", cluster, script, trace)
   expect cluster.outcome(cluster.coordinator.latest_attempt("ring")) == :abort
 }
