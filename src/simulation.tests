@@ -180,47 +180,38 @@ test "a job commits if its invoice is sent within a second, and is blocked if no
   expect_outcome("0s crash gold\n911ms restart gold", :abort)
 }
 
-// The times are in milliseconds, and small, so that jobs and mishaps overlap.
-data DrawnJob { at: u8, systems: List<System>, declined_by: System? }
-data DrawnOutage { at: u8, length: u16, node: Node }
+type JobOrDecline = DrawnLine where it.action is :job(_) | :long_job(_) | :decline_latest_job(_)
+type Outage = DrawnLine where it.action is :outage(_, _)
 
-fn drawn_script(jobs: [DrawnJob], outages: [DrawnOutage], noise: Percent) -> List<Line> {
-  var script: List<Line> = [Line { at: 0s, action: :noise(noise) }]
-  for index, job in jobs {
-    script.push(Line { at: Duration.from_ms(job.at), action: :job("{index}", job.systems) })
-    if job.declined_by is some(system) {
-      script.push(Line { at: 0s, action: :decline("{index}", system) })
-    }
+fn check_jobs_follow_markers(drawn: [DrawnLine], noise: Percent, seed: Int) {
+  // Short ticks make the jobs overlap. The declines come first, so that none of them is too late.
+  var script = [Line { at: 0s, action: :noise(noise) }] + script_of(drawn, tick: 1ms)
+  for edit line in script {
+    if line.action is :decline(_, _) { line.at = 0s }
   }
 
-  for outage in outages {
-    at = Duration.from_ms(outage.at)
-    script.push(Line { at, action: :crash(outage.node) })
-    script.push(Line { at: at + Duration.from_ms(outage.length), action: :restart(outage.node) })
-  }
+  has_faults = noise > 0 or script.any(line => line.action is :crash(_))
+  ending = run(script, seed, (_, _) => {})
+  for line in script {
+    :job(job, systems) = line.action else continue
+    attempt = Attempt.first(job)
+    is_refused = systems.is_empty() or (systems.has(:invoicing) and systems.has(:hallmarks))
+    is_declined = script.any(other => {
+      other.action is :decline(declined, system) and declined == job and systems.has(system)
+    })
 
-  script
-}
-
-fn check_drawn(jobs: [DrawnJob], outages: [DrawnOutage], noise: Percent, seed: Int) {
-  ending = run(drawn_script(jobs, outages, noise), seed, (_, _) => {})
-  for index, job in jobs {
-    attempt = Attempt.first("{index}")
-    is_refused =
-      job.systems.is_empty() or (job.systems.has(:invoicing) and job.systems.has(:hallmarks))
-    is_declined = job.declined_by is some(system) and job.systems.has(system)
     has_commit_marker =
       System.all.any(system => ending.cluster.record(attempt, system).marker == :commit)
 
-    expect ending.refusals.has(attempt.job) == is_refused
+    expect ending.refusals.has(job) == is_refused
     if is_refused or is_declined {
       expect not has_commit_marker
-    } else if outages.is_empty() and noise == 0 {
+    } else if not has_faults {
       expect has_commit_marker
     }
 
     for system in System.all {
-      expected: Work = if is_refused or not job.systems.has(system) {
+      expected: Work = if is_refused or not systems.has(system) {
         :untouched
       } else if has_commit_marker {
         :committed
@@ -234,16 +225,19 @@ fn check_drawn(jobs: [DrawnJob], outages: [DrawnOutage], noise: Percent, seed: I
 }
 
 test "jobs that overlap each end everywhere as their own marker says" (
-  jobs: List<DrawnJob>,
-  outages: List<DrawnOutage>,
+  jobs: List<JobOrDecline>,
+  outages: List<Outage>,
   noise: Percent,
   seed: Int,
 ) {
-  check_drawn(jobs, outages, noise, seed)
+  var drawn = List<DrawnLine>()
+  drawn.extend(jobs)
+  drawn.extend(outages)
+  check_jobs_follow_markers(drawn, noise, seed)
 }
 
-test "with no faults, a job commits unless it's refused or declined" (jobs: List<DrawnJob>) {
-  check_drawn(jobs, [], 0, 1)
+test "with no faults, a job commits unless it's refused or declined" (jobs: List<JobOrDecline>) {
+  check_jobs_follow_markers(jobs, 0, 1)
 }
 
 fn check_nothing_left_to_do(script: [Line], seed: Int, max_attempts: AttemptNumber = 1) {
