@@ -225,10 +225,11 @@ pub fn Coordinator.cancel(edit self, job: Str) -> List<Message> {
   claim if (old self).progress(latest) is some(was)
       and was.phase is not :done(_)
       and not (old self).is_cancelled(latest) {
-    @progress(latest) == Progress { ..was, phase: was.phase.after_cancelling() }
-      and @recovery(latest)
-        == if was.phase is :blocking(_) { was.phase } else { :blocking(:cancelled) }
-      and (was.phase.after_cancelling() == was.phase or @leaves_nobody_out(latest, result))
+    @recovery(latest) == (if was.phase is :blocking(_) { was.phase } else { :blocking(:cancelled) })
+      and @progress(latest) is some(now)
+      and now.plan == was.plan
+      and now.phase == (if was.phase.marker() is none { @recovery(latest) } else { was.phase })
+      and (now.phase == was.phase or @leaves_nobody_out(latest, result))
   } else {
     identical(self, old self) and result.is_empty()
   }
@@ -240,10 +241,14 @@ pub fn Coordinator.cancel(edit self, job: Str) -> List<Message> {
   Progress { phase, .. } = @progress(attempt) else return []
   if phase is :done(_) or @is_cancelled(attempt) { return [] }
 
-  @cancelled[attempt] = if phase is :blocking(reason) { reason } else { :cancelled }
-  next_phase = phase.after_cancelling()
-  @phases[attempt] = next_phase
-  if next_phase == phase { [] } else { @unanswered(attempt) }
+  reason: Reason = if phase is :blocking(earlier) { earlier } else { :cancelled }
+  @cancelled[attempt] = reason
+
+  // There's nothing to send if a block is already under way, or the marker is known. If there's a
+  // marker that the coordinator has yet to hear of, the block finds it.
+  if phase is :blocking(_) | :finishing(_, _) { return [] }
+  @phases[attempt] = :blocking(reason)
+  @unanswered(attempt)
 }
 
 pub fn Coordinator.crash(edit self) {

@@ -62,15 +62,6 @@ pub fn Phase.after_giving_up(self, plan: Plan) -> Phase {
   }
 }
 
-// It's too late to cancel an attempt that has a marker. If the coordinator has yet to hear of that,
-// the block finds it.
-pub fn Phase.after_cancelling(self) -> Phase {
-  match self {
-    :preparing(_) | :committing | :searching => :blocking(:cancelled)
-    :blocking(_) | :finishing(_, _) | :done(_) => self
-  }
-}
-
 pub spec fn Phase.marker(self) -> Marker? {
   if self is :finishing(marker, _) | :done(marker) { marker } else { none }
 }
