@@ -98,12 +98,7 @@ pub fn Cluster.outcome(self, attempt: Attempt) -> Outcome? {
   if @coordinator.progress(attempt)?.phase is some(:done(marker)) { marker.outcome() } else { none }
 }
 
-pub fn Cluster.submit(
-  edit self,
-  job: Str,
-  systems: [System],
-  is_cancelled: Bool = false,
-) -> List<Message> {
+pub fn Cluster.submit(edit self, job: Str, systems: [System]) -> List<Message> {
   // A job with two systems that can't prepare is refused, and then nothing is saved or sent.
   claim fails == (systems.is_empty() or has_two_holdouts(systems))
   claim if fails { identical(self, old self) }
@@ -111,22 +106,38 @@ pub fn Cluster.submit(
     every system: System { @involves(Attempt.first(job), system) == systems.has(system) }
   }
 
-  // An accepted job sets out to commit unless it's cancelled, and spoils no other.
-  claim if succeeds and not is_cancelled { @is_on_course(Attempt.first(job)) }
+  // An accepted job sets out to commit, and spoils no other.
+  claim if succeeds { @is_on_course(Attempt.first(job)) }
+  claim if succeeds { not @coordinator.is_cancelled(Attempt.first(job)) }
   claim every other: Attempt {
     if (old self).is_on_course(other) { @is_on_course(other) }
   }
 
-  // One that was cancelled while it waited asks only for a block.
+  requests = @coordinator.submit(job, systems)
+  @sent.extend(requests)
+  requests
+}
+
+// Takes a job that was cancelled while it waited to be submitted.
+pub fn Cluster.submit_cancelled(edit self, job: Str, systems: [System]) -> List<Message> {
+  // It's accepted or refused like any other.
+  claim fails == (systems.is_empty() or has_two_holdouts(systems))
+  claim if fails { identical(self, old self) }
   claim if succeeds {
-    @coordinator.is_cancelled(Attempt.first(job)) == is_cancelled
+    every system: System { @involves(Attempt.first(job), system) == systems.has(system) }
   }
 
-  claim if succeeds and is_cancelled {
+  // It asks only for a block, and spoils no other job.
+  claim if succeeds { @coordinator.is_cancelled(Attempt.first(job)) }
+  claim if succeeds {
     every request in result { request.body is :request(:block(:cancelled)) }
   }
 
-  requests = @coordinator.submit(job, systems, is_cancelled)
+  claim every other: Attempt {
+    if (old self).is_on_course(other) { @is_on_course(other) }
+  }
+
+  requests = @coordinator.submit_cancelled(job, systems)
   @sent.extend(requests)
   requests
 }

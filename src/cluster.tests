@@ -158,11 +158,9 @@ test "from every state, a cancelled job is never tried again" {
 
 test "a refused job leaves no trace, even if it's cancelled" {
   var cluster = Cluster()
-  expect cluster.submit(
-    "ring",
-    [:gold, :invoicing, :hallmarks],
-    is_cancelled: each(false, true),
-  ) fails :two_holdouts(_, _)
+  systems: List<System> = [:gold, :invoicing, :hallmarks]
+  expect cluster.submit("ring", systems) fails :two_holdouts(_, _)
+  expect cluster.submit_cancelled("ring", systems) fails :two_holdouts(_, _)
   expect cluster.cancel("ring").is_empty()
   expect cluster == Cluster()
 }

@@ -119,29 +119,20 @@ pub fn Coordinator.open_attempts(self) -> List<Attempt> {
   @open.keys()
 }
 
-// Saves a new job's plan, and returns the requests to send. If the job was cancelled while it
-// waited, that's part of the same save.
-pub fn Coordinator.submit(
-  edit self,
-  job: Str,
-  systems: [System],
-  is_cancelled: Bool = false,
-) -> List<Message> {
+// Saves a new job's plan, and returns the requests to send.
+pub fn Coordinator.submit(edit self, job: Str, systems: [System]) -> List<Message> {
   require @progress(Attempt.first(job)) is none
 
   spec first = Attempt.first(job)
   claim fails == (systems.is_empty() or has_two_holdouts(systems))
   claim if fails { identical(self, old self) }
   claim if succeeds {
-    @is_cancelled(first) == is_cancelled
+    not @is_cancelled(first)
       and @progress(first) is some(now)
-      and now.phase == if is_cancelled { :blocking(:cancelled) } else { Phase.first(now.plan) }
+      and now.phase == Phase.first(now.plan)
   }
 
-  claim if succeeds and @progress(first) is some(now) {
-    every system: System { now.plan.involves(system) == systems.has(system) }
-  }
-
+  claim if succeeds { @has_plan_for(first, systems) }
   claim if succeeds { @calls_for(first, result) }
   claim every other: Attempt { other == first or @has_left_alone(other, old self) }
 
@@ -149,7 +140,30 @@ pub fn Coordinator.submit(
   attempt = Attempt.first(job)
   @phases[attempt] = Phase.first(plan)
   @open[attempt] = plan
-  if is_cancelled { @cancel(job) } else { @unanswered(attempt) }
+  @unanswered(attempt)
+}
+
+// Takes a job that was cancelled while it waited to be submitted. Its plan and its cancellation are
+// one save, so the only request to send is the block.
+pub fn Coordinator.submit_cancelled(edit self, job: Str, systems: [System]) -> List<Message> {
+  require @progress(Attempt.first(job)) is none
+
+  spec first = Attempt.first(job)
+  claim fails == (systems.is_empty() or has_two_holdouts(systems))
+  claim if fails { identical(self, old self) }
+  claim if succeeds {
+    @is_cancelled(first) and @progress(first)?.phase == :blocking(:cancelled)
+  }
+
+  claim if succeeds { @has_plan_for(first, systems) }
+  claim if succeeds { @calls_for(first, result) }
+  claim every other: Attempt { other == first or @has_left_alone(other, old self) }
+
+  attempt = Attempt.first(job)
+  @open[attempt] = Plan.for_systems(systems)
+  @cancelled[attempt] = :cancelled
+  @phases[attempt] = :blocking(:cancelled)
+  @unanswered(attempt)
 }
 
 // Returns only the requests that the reply makes new. Repeating the others is left to `time_out`.
@@ -305,6 +319,12 @@ pub spec fn Coordinator.calls_for_retry(self, attempt: Attempt) -> Bool {
     and not marker.ends_job()
     and not @is_cancelled(attempt)
     and attempt.number < @max_attempts
+}
+
+// The attempt has been begun, with all of these systems and no others.
+pub spec fn Coordinator.has_plan_for(self, attempt: Attempt, systems: [System]) -> Bool {
+  @progress(attempt) is some(now)
+    and every system: System { now.plan.involves(system) == systems.has(system) }
 }
 
 pub spec fn Coordinator.has_left_alone(self, attempt: Attempt, before: Coordinator) -> Bool {

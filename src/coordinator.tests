@@ -195,7 +195,7 @@ test "a job that's cancelled while it waits is only ever blocked" {
   var coordinator = Coordinator()
   preparers: List<System> = each([System.gold, :workshop], List<System>())
   block = ask(:invoicing, :block(:cancelled))
-  expect coordinator.submit("ring", preparers + [:invoicing], is_cancelled: true) == [block]
+  expect coordinator.submit_cancelled("ring", preparers + [:invoicing]) == [block]
   if each(false, true) { coordinator.crash() }
   expect coordinator.time_out(ring, 0s) == [block]
 }

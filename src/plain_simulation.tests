@@ -102,7 +102,11 @@ fn Office.take_cancels(edit self) -> List<Message> {
 fn Office.submit_new_jobs(edit self) {
   while not @down.has(:coordinator) and not @new_jobs.is_empty() {
     (job, systems) = @new_jobs.remove(0)
-    requests = @cluster.submit(job, systems, @cancels_taken.has(job)) catch refusal {
+    requests = (if @cancels_taken.has(job) {
+      @cluster.submit_cancelled(job, systems)
+    } else {
+      @cluster.submit(job, systems)
+    }) catch refusal {
       @note(:refused(job, refusal))
       continue
     }

@@ -33,6 +33,9 @@ type Event = scripted(Action) | arrival(Message) | retry(Retry)
 // A timer of the coordinator's. It's void if the coordinator has crashed since it was set.
 type Retry { attempt: Attempt, waited: Duration, incarnation: Int }
 
+// A job that has come in, and that the coordinator has yet to see.
+type NewJob { systems: List<System>, is_cancelled: Bool = false }
+
 type Simulation {
   script: ProofOnly<List<Line>>,
   agenda: Agenda<Event> = Agenda(),
@@ -41,15 +44,15 @@ type Simulation {
   down: Set<Node> = Set(),
   incarnation: Int = 0,  // how many times the coordinator has crashed
   unwilling: Set<(JobName, System)> = Set(),
-  inbox: Deque<(JobName, List<System>)> = Deque(),  // jobs that wait for the coordinator to be up
-  cancellations: List<JobName> = [],                // these wait for it too
+  waiting_jobs: Map<JobName, NewJob> = Map(),  // for the coordinator to restart, in order
+  waiting_cancellations: List<JobName> = [],   // likewise
   refusals: Map<JobName, Refusal> = Map(),
   news_due: Int = 0,  // how many of the agenda's events are news
   observations: Deque<Observation> = Deque(),
 }
   // A job keeps all of its systems on its way from the script to the coordinator.
   claim every event in @agenda.events() { is_from(event, @script) }
-  claim every (job, systems) in @inbox.items() { has_job(@script, job, systems) }
+  claim every name, job in @waiting_jobs { has_job(@script, name, job.systems) }
   claim has_scripted_plans(@cluster, @script) and has_scripted_refusals(@refusals, @script)
   claim every method { @script == old @script }
   claim every method {
@@ -165,14 +168,15 @@ fn Simulation.perform(edit self, action: Action) {
   proved require is_from(:scripted(action), @script)
 
   match action {
-    :job(name, systems) => {
-      @inbox.push_back((name, systems))
-      if not @down.has(:coordinator) { @submit_inbox(Set()) }
-    }
-    :cancel(job) => if @down.has(:coordinator) {
-      @cancellations.push(job)
+    :job(name, systems) => if @down.has(:coordinator) {
+      @waiting_jobs[name] = NewJob { systems }
     } else {
-      @send(@cancel(job))
+      @submit(name, NewJob { systems })
+    }
+    :cancel(name) => if @down.has(:coordinator) {
+      @waiting_cancellations.push(name)
+    } else {
+      @send(@cancel(name))
     }
     :decline(job, system) => @unwilling.add((job, system))
     :crash(node) => @crash(node)
@@ -182,16 +186,20 @@ fn Simulation.perform(edit self, action: Action) {
   }
 }
 
-fn Simulation.submit_inbox(edit self, cancelled: Set<JobName>) {
-  while @inbox.pop_front() is some((job, systems)) {
-    requests = @cluster.submit(job, systems, cancelled.has(job)) catch refusal {
-      @refusals[job] = refusal
-      @observations.push_back(:refused(job, refusal))
-      continue
-    }
+fn Simulation.submit(edit self, name: Str, job: NewJob) {
+  proved require has_job(@script, name, job.systems)
 
-    @launch(Attempt.first(job), requests)
+  requests = (if job.is_cancelled {
+    @cluster.submit_cancelled(name, job.systems)
+  } else {
+    @cluster.submit(name, job.systems)
+  }) catch refusal {
+    @refusals[name] = refusal
+    @observations.push_back(:refused(name, refusal))
+    return
   }
+
+  @launch(Attempt.first(name), requests)
 }
 
 fn Simulation.launch(edit self, attempt: Attempt, requests: [Message]) {
@@ -200,10 +208,16 @@ fn Simulation.launch(edit self, attempt: Attempt, requests: [Message]) {
   @set_timer(attempt, 0s)
 }
 
-// Returns the requests to send.
-fn Simulation.cancel(edit self, job: Str) -> List<Message> {
-  @observations.push_back(:asked_to_cancel(job))
-  @cluster.cancel(job)
+// Returns the requests to send. The coordinator has no record of a job that's still waiting, so
+// that job carries its own cancellation until it's submitted.
+fn Simulation.cancel(edit self, name: Str) -> List<Message> {
+  @observations.push_back(:asked_to_cancel(name))
+  if edit @waiting_jobs.get(name) is some(job) {
+    job.is_cancelled = true
+    return []
+  }
+
+  @cluster.cancel(name)
 }
 
 fn Simulation.crash(edit self, node: Node) {
@@ -220,12 +234,15 @@ fn Simulation.restart(edit self, node: Node) {
   @crash(node)  // A node that's still running has to go down first.
   @down.swap_remove(node)
   @observations.push_back(:restarted(node))
-  if node is :coordinator {
-    cancelled = replace(edit @cancellations, [])
-    for job in cancelled { _ = @cancel(job) }  // Recovery is about to send the same blocks.
-    for attempt in @cluster.coordinator.open_attempts() { @retry(attempt, 0s) }
-    @submit_inbox(Set.of(cancelled))
-  }
+  if node is :coordinator { @resume_coordinator() }
+}
+
+fn Simulation.resume_coordinator(edit self) {
+  // Cancellations come first, so that recovery blocks those attempts and doesn't search for their
+  // markers. It sends every open attempt's requests, so sending them here would double them.
+  for name in replace(edit @waiting_cancellations, []) { _ = @cancel(name) }
+  for attempt in @cluster.coordinator.open_attempts() { @retry(attempt, 0s) }
+  for name, job in replace(edit @waiting_jobs, Map()) { @submit(name, job) }
 }
 
 fn Simulation.send(edit self, messages: [Message]) {
