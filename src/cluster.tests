@@ -63,7 +63,9 @@ fn Cluster.healed(take self) -> Cluster {
 }
 
 fn check_state(cluster: Cluster, systems: [System]) -> Outcome {
-  expect can_finish(cluster, "ring", 0s, true)
+  var finished = copy cluster
+  ended_on = finish_job(edit finished, "ring", 0s, true)
+  check_is_over(cluster, finished, ended_on)
   for system in System.all {
     expect cluster.begun().count(attempt => cluster.record(attempt, system).work is :prepared) <= 1
   }
@@ -73,10 +75,16 @@ fn check_state(cluster: Cluster, systems: [System]) -> Outcome {
   outcomes = attempts.map(attempt => check_attempt(cluster, healed, attempt, systems))
   last = attempts.size - 1
   expect not outcomes[..last].has(:commit)
-  expect healed.marker(attempts[last]) is some(:commit | :abort(:declined(_)))
-    or attempts.size == cluster.coordinator.max_attempts
-    or cluster.coordinator.is_cancelled(attempts[last])
+  check_is_over(cluster, healed, attempts[last])
   outcomes[last]
+}
+
+// The job ended on this attempt, and wasn't given up too soon.
+fn check_is_over(cluster: Cluster, finished: Cluster, attempt: Attempt) {
+  expect finished.outcome(attempt) is not none
+  expect finished.marker(attempt) is some(:commit | :abort(:declined(_)))
+    or attempt.number == cluster.coordinator.max_attempts
+    or cluster.coordinator.is_cancelled(attempt)
 }
 
 // Cancels the job in this state, and lets it finish, with or without a crash first.

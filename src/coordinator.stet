@@ -98,7 +98,8 @@ pub fn Coordinator.latest_attempt(self, job: Str) -> Attempt {
   latest
 }
 
-// The attempt that follows once all of the job's systems have carried out this one's marker.
+// The attempt that follows once all of the job's systems have carried out this one's marker. The
+// claims check this against `is_last`, so the two mustn't share a definition.
 pub fn Coordinator.attempt_after(self, attempt: Attempt, marker: Marker) -> Attempt? {
   if @is_cancelled(attempt) { return none }
   match marker {
@@ -313,12 +314,17 @@ fn Coordinator.unanswered(self, attempt: Attempt) -> List<Message> {
   })
 }
 
+// No attempt may follow this one, given its marker so far. A `cancelled` marker counts by itself,
+// since only the cluster's claims can show that it always comes with a saved cancellation.
+pub spec fn Coordinator.is_last(self, attempt: Attempt, marker: Marker?) -> Bool {
+  marker is some(:commit | :abort(:declined(_) | :cancelled))
+    or @is_cancelled(attempt)
+    or attempt.number == @max_attempts
+}
+
 // All of the job's systems have been heard to abort this attempt, and the job may have another.
 pub spec fn Coordinator.calls_for_retry(self, attempt: Attempt) -> Bool {
-  @progress(attempt)?.phase is some(:done(marker))
-    and not marker.ends_job()
-    and not @is_cancelled(attempt)
-    and attempt.number < @max_attempts
+  @progress(attempt)?.phase is some(:done(marker)) and not @is_last(attempt, marker)
 }
 
 // The attempt has been begun, with all of these systems and no others.

@@ -126,9 +126,7 @@ pub proof fn a_cancelled_job_is_released(
 }
 
 pub spec fn Cluster.is_last(self, attempt: Attempt) -> Bool {
-  @marker(attempt) is some(:commit | :abort(:declined(_)))
-    or @coordinator.is_cancelled(attempt)
-    or attempt.number == @coordinator.max_attempts
+  @coordinator.is_last(attempt, @marker(attempt))
 }
 
 // Nothing has been saved, sent or decided that leads to this attempt's abort.

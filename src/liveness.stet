@@ -5,31 +5,28 @@ part of cluster
 // Two promises, the marker, and two preparers to finish.
 const most_answers_needed = 5
 
-// This is a theorem, written as a function because a claim can't take a cluster's steps. Whatever
-// has happened so far, an accepted job commits, is declined or cancelled, or has all of its
-// attempts.
-pub fn can_finish(take cluster: Cluster, job: Str, waited: Duration, is_willing: Bool) -> Bool {
+// This is a theorem, written as a function because a claim can't take a cluster's steps. It answers
+// the job's requests until there are none left, and returns the attempt that it ended on.
+pub fn finish_job(edit cluster: Cluster, job: Str, waited: Duration, is_willing: Bool) -> Attempt {
   require cluster.plan(Attempt.first(job)) is not none
 
-  claim result
+  // Whatever has happened so far, an accepted job reaches its last attempt, and that one is closed.
+  claim result.job == job and cluster.is_last(result) and cluster.outcome(result) is not none
+  claim cluster.has_same_limits(old cluster)
   claim never panics
 
-  max_attempts = cluster.coordinator.max_attempts
-  for number in 1..max_attempts {
-    invariant cluster.coordinator.max_attempts == max_attempts
+  for number in 1..cluster.coordinator.max_attempts {
+    invariant cluster.has_same_limits(old cluster)
     invariant cluster.plan(Attempt { job, number }) is not none
 
     attempt = Attempt { job, number }
-    was_cancelled = cluster.coordinator.is_cancelled(attempt)
     finish(edit cluster, attempt, waited, is_willing)
-    if was_cancelled or cluster.marker(attempt) is some(:commit | :abort(:declined(_))) {
-      return true
-    }
+    if cluster.plan(Attempt { job, number: number + 1 }) is none { return attempt }
   }
 
-  last = Attempt { job, number: max_attempts }
+  last = Attempt { job, number: cluster.coordinator.max_attempts }
   finish(edit cluster, last, waited, is_willing)
-  cluster.outcome(last) is not none
+  last
 }
 
 // An attempt is closed once five of its requests have been answered.
@@ -37,11 +34,11 @@ fn finish(edit cluster: Cluster, attempt: Attempt, waited: Duration, is_willing:
   proved require cluster.plan(attempt) is not none
 
   claim cluster.outcome(attempt) is not none
-  claim cluster.coordinator.max_attempts == old cluster.coordinator.max_attempts
+  claim cluster.has_same_limits(old cluster)
   claim never panics
 
   for answered in 0..most_answers_needed {
-    invariant cluster.coordinator.max_attempts == old cluster.coordinator.max_attempts
+    invariant cluster.has_same_limits(old cluster)
     invariant cluster.plan(attempt) is not none
     invariant cluster.answers_needed(attempt) <= most_answers_needed - answered
 
@@ -52,6 +49,13 @@ fn finish(edit cluster: Cluster, attempt: Attempt, waited: Duration, is_willing:
     // The reply is one that the coordinator is waiting for, so it leaves one answer fewer to get.
     prove cluster.awaits(replies[0])
     _ = cluster.deliver(replies[0], is_willing)
+  }
+}
+
+// No job has been cut short since `before`, by a lower limit or by a new cancellation.
+pub spec fn Cluster.has_same_limits(self, before: Cluster) -> Bool {
+  @coordinator.max_attempts == before.coordinator.max_attempts and every attempt: Attempt {
+    @coordinator.is_cancelled(attempt) == before.coordinator.is_cancelled(attempt)
   }
 }
 

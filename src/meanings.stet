@@ -4,6 +4,9 @@ part of report
 
 spec fn is_true_status(label: Str, cluster: Cluster, attempt: Attempt) -> Bool {
   marker = cluster.marker(attempt)
+
+  // This is `Cluster.is_last` for an aborted attempt, in README.md's words. It's spelled out so
+  // that a change to the coordinator's rule can't quietly change what the table promises.
   is_last = marker is some(:abort(:declined(_)))
     or cluster.coordinator.is_cancelled(attempt)
     or attempt.number == cluster.coordinator.max_attempts

@@ -28,9 +28,6 @@ pub fn Marker.outcome(self) -> Outcome {
   if self is :commit { :commit } else { :abort }
 }
 
-// The job is over, however many attempts it has left.
-pub spec fn Marker.ends_job(self) -> Bool { self is :commit | :abort(:declined(_) | :cancelled) }
-
 pub type Request =
   | prepare          // Asks a preparer to promise that it can commit.
   | finish(Outcome)  // Tells a preparer what the marker says.
