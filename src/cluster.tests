@@ -55,7 +55,7 @@ fn Cluster.snapshot(self, edit bits: Map<Message, Int>) -> Snapshot {
   }
 }
 
-// Lets the job finish with no more faults, after a single round of retries.
+// Lets the job finish with no more faults, after resending its requests once.
 fn Cluster.healed(take self) -> Cluster {
   var in_flight = @time_out(@coordinator.latest_attempt("ring"), 0s)
   while in_flight.pop() is some(message) { in_flight.append(@deliver(message, true)) }

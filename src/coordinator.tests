@@ -14,15 +14,15 @@ fn preparing_ring() -> Coordinator {
   coordinator
 }
 
-fn committing_ring() -> Coordinator {
+fn promised_ring() -> Coordinator {
   var coordinator = preparing_ring()
   expect coordinator.receive(ring, :gold, :promised).is_empty()
   expect coordinator.receive(ring, :workshop, :promised) == [ask(:invoicing, :commit_now)]
   coordinator
 }
 
-test "a commit marker commits the preparers, and then the job is closed" {
-  var coordinator = committing_ring()
+test "a commit marker commits the preparers, and then the attempt is closed" {
+  var coordinator = promised_ring()
   expect coordinator.receive(ring, :invoicing, :marker(:commit))
     == [ask(:gold, :finish(:commit)), ask(:workshop, :finish(:commit))]
   expect coordinator.receive(ring, :gold, :finished).is_empty()
@@ -44,13 +44,13 @@ test "one promise that arrives twice isn't two promises" {
 }
 
 test "a promise that's repeated after the invoice was sent doesn't make it give up" {
-  var coordinator = committing_ring()
+  var coordinator = promised_ring()
   expect coordinator.receive(ring, :gold, :promised).is_empty()
   expect coordinator.time_out(ring, 100ms) == [ask(:invoicing, :commit_now)]
 }
 
 test "after a crash it searches, then blocks, and only then aborts" {
-  var coordinator = committing_ring()
+  var coordinator = promised_ring()
   coordinator.crash()
   expect coordinator.time_out(ring, 0s) == [ask(:invoicing, :search)]
   expect coordinator.receive(ring, :invoicing, :no_marker)
@@ -80,7 +80,7 @@ test "a job that a preparer declines is blocked too" {
 }
 
 test "a silent keeper is asked again for a second, and then asked to block" {
-  var coordinator = committing_ring()
+  var coordinator = promised_ring()
   expect coordinator.time_out(ring, 999ms) == [ask(:invoicing, :commit_now)]
   expect coordinator.time_out(ring, 1s)
     == [ask(:invoicing, :block(:timed_out(SystemSet.of([:invoicing]))))]
@@ -130,11 +130,11 @@ test "a late reply or timeout from one attempt leaves the next alone" (
   _ = coordinator.receive(second, :gold, :promised)
   expect coordinator.receive(ring, sender, late).is_empty()
   expect coordinator.time_out(ring, 1h).is_empty()
-  expect coordinator.progress(second)?.phase == :committing
+  expect coordinator.progress(second)?.phase == :requesting_commit
 }
 
 test "a cancellation blocks an undecided job at once, and again after a crash" {
-  var coordinator = each(preparing_ring(), committing_ring())
+  var coordinator = each(preparing_ring(), promised_ring())
   if each(false, true) { coordinator.crash() }
 
   block = ask(:invoicing, :block(:cancelled))
@@ -162,7 +162,7 @@ test "an attempt that was being blocked keeps its reason when it's cancelled, ev
 }
 
 test "a cancellation that loses to the invoice commits the preparers" {
-  var coordinator = committing_ring()
+  var coordinator = promised_ring()
   commits = [ask(:gold, :finish(:commit)), ask(:workshop, :finish(:commit))]
   if each(false, true) { _ = coordinator.cancel("ring") }
   expect coordinator.receive(ring, :invoicing, :marker(:commit)) == commits

@@ -132,7 +132,7 @@ pub spec fn Cluster.is_last(self, attempt: Attempt) -> Bool {
 // Nothing has been saved, sent or decided that leads to this attempt's abort.
 pub spec fn Cluster.is_on_course(self, attempt: Attempt) -> Bool {
   @coordinator.progress(attempt) is some(now)
-    and now.phase is :preparing(_) | :committing | :finishing(:commit, _) | :done(:commit)
+    and now.phase is :preparing(_) | :requesting_commit | :finishing(:commit, _) | :done(:commit)
     and (every system: System { @record(attempt, system).work is not :declined | :aborted })
     and every message in @sent {
       message.attempt != attempt or message.body is not :request(:block(_)) | :reply(:declined)

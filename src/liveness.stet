@@ -69,7 +69,7 @@ spec fn answers_from(phase: Phase, plan: Plan) -> Int {
   match phase {
     :preparing(waiting) => preparer_count(waiting) + 1 + preparer_count(plan.preparers)
     :searching => 2 + preparer_count(plan.preparers)
-    :committing | :blocking(_) => 1 + preparer_count(plan.preparers)
+    :requesting_commit | :blocking(_) => 1 + preparer_count(plan.preparers)
     :finishing(_, waiting) => preparer_count(waiting)
     :done(_) => 0
   }

@@ -2,7 +2,7 @@
 import ./messages { Attempt, Marker, Outcome, Reply, Request }
 import ./plans { System }
 
-// What has become of a system's share of a job. In the invoicing package, that's the invoice.
+// What has become of a system's share of one attempt. In the invoicing package, that's the invoice.
 pub type Work = untouched | prepared | declined | committed | aborted
 
 // All that a system has saved about an attempt. It's written in one local transaction.
@@ -15,8 +15,8 @@ pub fn Participant.new(system: System) -> Participant { Participant { system, re
 
 pub fn Participant.record(self, attempt: Attempt) -> Record { @records.get(attempt) else Record {} }
 
-// `is_willing` is the system's own verdict on the job, such as whether there's enough gold. It may
-// differ each time that a request is repeated, and only the first verdict counts.
+// `is_willing` is the system's own verdict on the attempt, such as whether there's enough gold. It
+// may differ each time that a request is repeated, and only the first verdict counts.
 pub fn Participant.receive(
   edit self,
   attempt: Attempt,

@@ -32,7 +32,7 @@ test "a search doesn't stop a late invoice" {
   expect invoicing.receive(ring, :commit_now, true) == :marker(:commit)
 }
 
-test "a block stops a late invoice, for that job alone" {
+test "a block stops a late invoice, for that attempt alone" {
   var invoicing = Participant(:invoicing)
   expect invoicing.receive(ring, block, true) == :marker(blocked)
   expect invoicing.receive(ring, :commit_now, true) == :marker(blocked)

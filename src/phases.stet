@@ -6,7 +6,7 @@ import ./plans { Plan, System, SystemSet }
 // A list holds the preparers that have yet to answer.
 pub type Phase =
   | preparing(List<System>)
-  | committing
+  | requesting_commit  // Every preparer has promised, but no marker is known yet.
   | searching
   | blocking(Reason)
   | finishing(Marker, List<System>)
@@ -19,7 +19,7 @@ pub fn Phase.first(plan: Plan) -> Phase { await_promises(plan.preparers) }
 pub fn Phase.request_for(self, plan: Plan, system: System) -> Request? {
   match self {
     :preparing(waiting) if waiting.has(system) => :prepare
-    :committing if system == plan.keeper => :commit_now
+    :requesting_commit if system == plan.keeper => :commit_now
     :searching if system == plan.keeper => :search
     :blocking(reason) if system == plan.keeper => :block(reason)
     :finishing(marker, waiting) if waiting.has(system) => :finish(marker.outcome())
@@ -36,7 +36,7 @@ pub fn Phase.after_reply(self, plan: Plan, sender: System, reply: Reply) -> Phas
     (:preparing(_), :declined) => :blocking(:declined(sender))
     // An invoice that was sent before the crash may still be on its way, so this is no abort yet.
     (:searching, :no_marker) => :blocking(:coordinator_crashed)
-    (:committing | :searching | :blocking(_), :marker(marker)) =>
+    (:requesting_commit | :searching | :blocking(_), :marker(marker)) =>
       await_finish(marker, plan.preparers)
     (:finishing(marker, waiting), :finished) =>
       await_finish(marker, waiting.filter(system => system != sender))
@@ -57,7 +57,7 @@ pub fn Phase.after_giving_up(self, plan: Plan) -> Phase {
 
   match self {
     :preparing(waiting) => :blocking(:timed_out(SystemSet.of(waiting)))
-    :committing => :blocking(:timed_out(SystemSet.of([plan.keeper])))
+    :requesting_commit => :blocking(:timed_out(SystemSet.of([plan.keeper])))
     else => self
   }
 }
@@ -66,10 +66,10 @@ pub spec fn Phase.marker(self) -> Marker? {
   if self is :finishing(marker, _) | :done(marker) { marker } else { none }
 }
 
-pub spec fn Phase.may_send_invoice(self) -> Bool { self is :preparing(_) | :committing }
+pub spec fn Phase.may_send_invoice(self) -> Bool { self is :preparing(_) | :requesting_commit }
 
 fn await_promises(take waiting: List<System>) -> Phase {
-  if waiting.is_empty() { :committing } else { :preparing(waiting) }
+  if waiting.is_empty() { :requesting_commit } else { :preparing(waiting) }
 }
 
 fn await_finish(marker: Marker, take waiting: List<System>) -> Phase {

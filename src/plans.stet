@@ -20,7 +20,8 @@ pub fn SystemSet.of(systems: [System]) -> SystemSet {
 
 pub fn SystemSet.has(self, system: System) -> Bool { @flags[Int(system)] }
 
-// The preparers promise to commit. Then the keeper commits at once, and its marker decides the job.
+// In each attempt, the preparers promise to commit. Then the keeper commits at once, and its marker
+// decides that attempt.
 pub type Plan { pub readonly preparers: List<System>, pub readonly keeper: System }
   claim every system in @preparers { system.can_prepare and system != @keeper }
 

@@ -42,7 +42,7 @@ spec fn is_founded(phase: Phase, plan: Plan, records: [Record]) -> Bool {
       and every system in plan.preparers {
         waiting.has(system) or has_promised(system, plan, records)
       }
-    :committing => every system in plan.preparers { has_promised(system, plan, records) }
+    :requesting_commit => every system in plan.preparers { has_promised(system, plan, records) }
     :blocking(:declined(system)) => has_declined(system, plan, records)
     :searching | :blocking(_) => true
     :finishing(marker, waiting) => marker_of(plan, records) == marker

@@ -8,7 +8,7 @@ import ./network { Fault, Network, travel_times }
 import ./plans { Refusal, System, has_two_holdouts }
 import ./scripts { Action, Line, Node }
 
-const shortest_retry_wait = 100ms
+const shortest_resend_wait = 100ms
 
 pub type Observation =
   | submitted(Attempt)
@@ -28,10 +28,11 @@ pub data Ending {
   cluster: Cluster,
 }
 
-type Event = scripted(Action) | arrival(Message) | retry(Retry)
+type Event = scripted(Action) | arrival(Message) | timer(Timer)
 
-// A timer of the coordinator's. It's void if the coordinator has crashed since it was set.
-type Retry { attempt: Attempt, waited: Duration, incarnation: Int }
+// Tells the coordinator to resend an attempt's unanswered requests. It's void if the coordinator
+// has crashed since it was set.
+type Timer { attempt: Attempt, waited: Duration, incarnation: Int }
 
 // A job that has come in, and that the coordinator has yet to see.
 type NewJob { systems: List<System>, is_cancelled: Bool = false }
@@ -160,7 +161,7 @@ fn Simulation.handle(edit self, event: Event) {
   match event {
     :scripted(action) => @perform(action)
     :arrival(message) => @deliver(message)
-    :retry(retry) => if retry.incarnation == @incarnation { @retry(retry.attempt, retry.waited) }
+    :timer(timer) => if timer.incarnation == @incarnation { @resend(timer.attempt, timer.waited) }
   }
 }
 
@@ -241,7 +242,7 @@ fn Simulation.resume_coordinator(edit self) {
   // Cancellations come first, so that recovery blocks those attempts and doesn't search for their
   // markers. It sends every open attempt's requests, so sending them here would double them.
   for name in replace(edit @waiting_cancellations, []) { _ = @cancel(name) }
-  for attempt in @cluster.coordinator.open_attempts() { @retry(attempt, 0s) }
+  for attempt in @cluster.coordinator.open_attempts() { @resend(attempt, 0s) }
   for name, job in replace(edit @waiting_jobs, Map()) { @submit(name, job) }
 }
 
@@ -259,19 +260,27 @@ fn Simulation.deliver(edit self, message: Message) {
   } else {
     @observations.push_back(:delivered(message))
     answers = @cluster.deliver(message, not @unwilling.has((message.attempt.job, message.system)))
-    if answers.first() is some(first) and first.attempt != message.attempt {
-      @launch(first.attempt, answers)
+    if attempt_begun_by(message, answers) is some(next) {
+      @launch(next, answers)
     } else {
       @send(answers)
     }
   }
 }
 
+// If a reply closes an attempt and the job is tried again, the coordinator answers with the next
+// attempt's first requests. There's always at least one, and any other answer is about the
+// message's own attempt, so the first answer is enough to tell.
+fn attempt_begun_by(message: Message, answers: [Message]) -> Attempt? {
+  first = try answers.first()
+  if first.attempt == message.attempt { none } else { first.attempt }
+}
+
 fn Simulation.is_receiver_down(self, message: Message) -> Bool {
   @down.has(if message.body is :request(_) { :system(message.system) } else { :coordinator })
 }
 
-fn Simulation.retry(edit self, attempt: Attempt, waited: Duration) {
+fn Simulation.resend(edit self, attempt: Attempt, waited: Duration) {
   // The attempt's timer is never dropped while the coordinator has a request for a running system.
   claim if not @has_timer(attempt) and @cluster.coordinator.progress(attempt) is some(now) {
     every system: System {
@@ -290,19 +299,19 @@ fn Simulation.retry(edit self, attempt: Attempt, waited: Duration) {
 }
 
 fn Simulation.set_timer(edit self, attempt: Attempt, waited: Duration) {
-  wait = retry_wait(waited)
-  @schedule(wait, :retry(Retry { attempt, waited: waited + wait, incarnation: @incarnation }))
+  wait = resend_wait(waited)
+  @schedule(wait, :timer(Timer { attempt, waited: waited + wait, incarnation: @incarnation }))
 }
 
 spec fn Simulation.has_timer(self, attempt: Attempt) -> Bool {
   any event in @agenda.events() {
-    event is :retry(retry) and retry.attempt == attempt and retry.incarnation == @incarnation
+    event is :timer(timer) and timer.attempt == attempt and timer.incarnation == @incarnation
   }
 }
 
 // The waits grow with the attempt's age, so that a long outage costs few messages.
-fn retry_wait(waited: Duration) -> Duration {
+fn resend_wait(waited: Duration) -> Duration {
   claim if waited <= 1s { result == 100ms } else { waited / 10 - 1ms < result <= waited / 10 }
 
-  max(shortest_retry_wait, Duration.from_ms(waited.ms() / 10))
+  max(shortest_resend_wait, Duration.from_ms(waited.ms() / 10))
 }
