@@ -46,7 +46,7 @@ pub table Problem | message: LogLine {
 
 pub data Mistake { line_number: Int, problem: Problem }
 
-type JobLine { at: Duration, line_number: Int, systems: List<System> }
+type JobLine { at: Duration, line_number: Int, systems: [System] }
 
 pub fn parse(source: [u8]) -> List<Line> {
   // Each line that brings in a job is in the script, with its whole name and all of its systems.
@@ -69,7 +69,7 @@ pub fn parse(source: [u8]) -> List<Line> {
     every line in result { not has_system_name(line.action) }
   }
 
-  var lines = Map<Int, Line>(), jobs = Map<JobName, JobLine>(), taken = Set<Text>()
+  var lines = Map<Int, Line>(), normal_names = Set<Text>()
   for index, bytes in source.split('\n').list() {
     invariant every done, earlier in source.split('\n').list()[..index] {
       if earlier.utf8() is some(text) and is_job(words_before_comment(text)) {
@@ -79,7 +79,7 @@ pub fn parse(source: [u8]) -> List<Line> {
 
     invariant every _, line in lines {
       not has_system_name(line.action)
-        and if line.action is :job(name, _) { taken.has(normal_name(name)) }
+        and if line.action is :job(name, _) { normal_names.has(normal_name(name)) }
     }
 
     invariant every one, first in lines {
@@ -87,26 +87,29 @@ pub fn parse(source: [u8]) -> List<Line> {
     }
 
     line_number = index + 1
-    text = bytes.utf8() else fail Mistake { line_number, problem: :not_utf8 }
-    if is_several_lines(text) { fail Mistake { line_number, problem: :bad_line_end } }
+    parsed = read_line(bytes) catch problem { fail Mistake { line_number, problem } }
+    line = parsed else continue
 
-    words = words_before_comment(text)
-    if words.all(word => word.is_blank()) { continue }  // Even if it has zero-width characters.
-
-    line = parse_line(words) catch problem { fail Mistake { line_number, problem } }
-    if line.action is :job(name, systems) {
-      if not taken.add(normal_name(name)) { fail Mistake { line_number, problem: :repeated_job } }
-      jobs[name] = JobLine { at: line.at, line_number, systems }
+    // A repeat is caught here, so that it's reported ahead of any mistake on a later line.
+    if line.action is :job(name, _) and not normal_names.add(normal_name(name)) {
+      fail Mistake { line_number, problem: :repeated_job }
     }
 
     lines[line_number] = line
   }
 
-  for line_number, line in lines {
-    check_named_job(line, line_number, jobs) catch problem { fail Mistake { line_number, problem } }
-  }
-
+  check_references(lines)
   lines.values()
+}
+
+// Returns none if the line is blank, or has only a comment.
+fn read_line(bytes: [u8]) -> Line? {
+  text = bytes.utf8() else fail Problem.not_utf8
+  if is_several_lines(text) { fail Problem.bad_line_end }
+
+  words = words_before_comment(text)
+  if words.all(word => word.is_blank()) { return none }  // Even if it has zero-width characters.
+  parse_line(words)
 }
 
 // Two names are the same if this makes them equal. The ignorable characters have to go first, since
@@ -122,7 +125,22 @@ fn normal_name(name: Str) -> Text {
   unicode.nfc(visible)
 }
 
-fn check_named_job(line: Line, line_number: Int, jobs: Map<JobName, JobLine>) {
+// A `cancel` or a `decline` may be written above its job, so this needs the whole script. It has to
+// spell the name byte for byte, so jobs go by their names as written, and not by `normal_name`.
+fn check_references(lines: Map<Int, Line>) {
+  var jobs = Map<JobName, JobLine>()
+  for line_number, line in lines {
+    if line.action is :job(name, systems) {
+      jobs[name] = JobLine { at: line.at, line_number, systems }
+    }
+  }
+
+  for line_number, line in lines {
+    check_reference(line, line_number, jobs) catch problem { fail Mistake { line_number, problem } }
+  }
+}
+
+fn check_reference(line: Line, line_number: Int, jobs: Map<JobName, JobLine>) {
   match line.action {
     :decline(name, system) => if not (jobs.get(name) is some(job) and job.systems.has(system)) {
       fail Problem.stray_decline
