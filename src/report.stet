@@ -50,102 +50,38 @@ pub fn outcomes(ending: Ending, shows_attempts: Bool) -> Text {
   // Each job's warning, if it has one, is just above the totals, in the order of the rows.
   claim ending.jobs.is_empty()
     or result.ends_with(
-      ending.jobs.filter_map(job => warning_for(ending, job)).join("") + "{totals(ending)}\n"
+      join_lines(ending.jobs.filter_map(job => warning_for(ending, job))) + "{totals(ending)}\n"
     )
 
   if ending.jobs.is_empty() { return "0 jobs\n" }
 
-  var header: List<Text> = ["job", "outcome", "marker"]
-  if shows_attempts { header.insert(2, "attempts") }
-  var rows: List<List<Text>> = [header + System.all.map(system => "{system.name}")]
+  var text = outcome_table(ending, shows_attempts) + "\n"
+  text += join_lines(refusal_lines(ending))
+  if shows_attempts { text += join_lines(abort_lines(ending)) }
+  text + join_lines(warning_lines(ending)) + "{totals(ending)}\n"
+}
+
+// The functions that make the lines below the table all leave the newlines off.
+fn join_lines(lines: [Text]) -> Text {
+  claim result == lines.map(line => "{line}\n").join("")
+
+  var text = ""
+  for line in lines { text.add("{line}\n") }
+  text
+}
+
+fn outcome_table(ending: Ending, shows_attempts: Bool) -> Text {
+  var rows: List<List<Text>> = [header(shows_attempts)]
   for job in ending.jobs { rows.push(row_for(ending, job, shows_attempts)) }
-
-  var text = unicode.format_table(rows, []) + "\n"
-  for job, refusal in ending.refusals { text.add("{describe_refusal(job, refusal)}\n") }
-  if shows_attempts {
-    for job in ending.jobs { text.add(abort_lines(ending.cluster, job)) }
-  }
-
-  text + ending.jobs.filter_map(job => warning_for(ending, job)).join("") + "{totals(ending)}\n"
+  unicode.format_table(rows, [])
 }
 
-pub fn describe_refusal(job: Str, refusal: Refusal) -> Text {
-  match refusal {
-    :no_systems => "{job} is refused: it involves no system"
-    :two_holdouts(first, second) =>
-      "{job} is refused: neither {first.name} nor {second.name} can prepare"
-  }
-}
-
-fn abort_lines(cluster: Cluster, job: Str) -> Text {
-  var lines = ""
-  for number in 1..=cluster.coordinator.latest_attempt(job).number {
-    if cluster.marker(Attempt { job, number }) is some(:abort(reason)) {
-      lines.add("{job} aborted on attempt {number}: {describe_reason(reason)}\n")
-    }
-  }
-
-  lines
-}
-
-fn describe_reason(reason: Reason) -> Text {
-  match reason {
-    :declined(system) => "declined by {system.name}"
-    :timed_out(silent) => {
-      names = System.all.filter(system => silent.has(system)).map(system => system.name)
-      "timed out waiting for {names.join(" and ")}"
-    }
-    :coordinator_crashed => "the coordinator crashed"
-    :cancelled => "cancelled"
-  }
-}
-
-fn warning_for(ending: Ending, job: Str) -> Text? {
-  // A job gets a warning exactly when it was called off and its row is committed or committing.
-  claim (result is not none)
-    == (ending.called_off.has(job) and status_of(ending, job).label is "committed" | "committing")
-
-  // No system has done the work of a job that was called off, in any attempt, without a warning.
-  claim if ending.called_off.has(job) and result is none {
-    every system: System { is_committed_in_no_attempt(ending.cluster, job, system) }
-  }
-
-  // The warning names the system that has the commit marker.
-  claim if result is some(warning) {
-    any system: System {
-      ending.cluster.record(ending.cluster.coordinator.latest_attempt(job), system).marker
-          == :commit
-        and warning == "{job} was cancelled too late to stop its commit in {system.name}\n"
-    }
-  }
-
-  if not ending.called_off.has(job) or status_of(ending, job) is not :committed | :committing {
-    return none
-  }
-
-  plan = ending.cluster.plan(ending.cluster.coordinator.latest_attempt(job))
-    else panic("a job that commits has a plan")
-  "{job} was cancelled too late to stop its commit in {plan.keeper.name}\n"
-}
-
-fn status_of(ending: Ending, job: Str) -> Status {
-  claim is_true_status(result.label, ending.cluster, ending.cluster.coordinator.latest_attempt(job))
-
-  proof a_job_ends_only_on_its_last_attempt(ending.cluster, job)
-  coordinator = ending.cluster.coordinator
-  attempt = coordinator.latest_attempt(job)
-  if ending.cluster.plan(attempt) is none {
-    return if ending.refusals.has(job) { :refused } else { :not_started }
-  }
-
-  match (ending.cluster.outcome(attempt), ending.cluster.marker(attempt)) {
-    (some(:commit), _) => :committed
-    (some(:abort), _) => :aborted
-    (none, some(:commit)) => :committing
-    (none, some(marker)) if coordinator.attempt_after(attempt, marker) is not none => :retrying
-    (none, some(:abort(_))) => :aborting
-    (none, none) => :undecided
-  }
+fn header(shows_attempts: Bool) -> List<Text> {
+  var row: List<Text> = ["job", "outcome"]
+  if shows_attempts { row.push("attempts") }
+  row.push("marker")
+  for system in System.all { row.push(system.name) }
+  row
 }
 
 // The marker and the work are read from each system's own records, and not from the coordinator.
@@ -177,6 +113,95 @@ fn row_for(ending: Ending, job: Str, shows_attempts: Bool) -> List<Text> {
   }
 
   row
+}
+
+fn refusal_lines(ending: Ending) -> List<Text> {
+  ending.refusals.map((job, refusal) => describe_refusal(job, refusal))
+}
+
+pub fn describe_refusal(job: Str, refusal: Refusal) -> Text {
+  match refusal {
+    :no_systems => "{job} is refused: it involves no system"
+    :two_holdouts(first, second) =>
+      "{job} is refused: neither {first.name} nor {second.name} can prepare"
+  }
+}
+
+fn abort_lines(ending: Ending) -> List<Text> {
+  var lines = List<Text>()
+  for job in ending.jobs {
+    for number in 1..=ending.cluster.coordinator.latest_attempt(job).number {
+      if ending.cluster.marker(Attempt { job, number }) is some(:abort(reason)) {
+        lines.push("{job} aborted on attempt {number}: {describe_reason(reason)}")
+      }
+    }
+  }
+
+  lines
+}
+
+fn describe_reason(reason: Reason) -> Text {
+  match reason {
+    :declined(system) => "declined by {system.name}"
+    :timed_out(silent) => {
+      names = System.all.filter(system => silent.has(system)).map(system => system.name)
+      "timed out waiting for {names.join(" and ")}"
+    }
+    :coordinator_crashed => "the coordinator crashed"
+    :cancelled => "cancelled"
+  }
+}
+
+fn warning_lines(ending: Ending) -> List<Text> {
+  ending.jobs.filter_map(job => warning_for(ending, job))
+}
+
+fn warning_for(ending: Ending, job: Str) -> Text? {
+  // A job gets a warning exactly when it was called off and its row is committed or committing.
+  claim (result is not none)
+    == (ending.called_off.has(job) and status_of(ending, job).label is "committed" | "committing")
+
+  // No system has done the work of a job that was called off, in any attempt, without a warning.
+  claim if ending.called_off.has(job) and result is none {
+    every system: System { is_committed_in_no_attempt(ending.cluster, job, system) }
+  }
+
+  // The warning names the system that has the commit marker.
+  claim if result is some(warning) {
+    any system: System {
+      ending.cluster.record(ending.cluster.coordinator.latest_attempt(job), system).marker
+          == :commit
+        and warning == "{job} was cancelled too late to stop its commit in {system.name}"
+    }
+  }
+
+  if not ending.called_off.has(job) or status_of(ending, job) is not :committed | :committing {
+    return none
+  }
+
+  plan = ending.cluster.plan(ending.cluster.coordinator.latest_attempt(job))
+    else panic("a job that commits has a plan")
+  "{job} was cancelled too late to stop its commit in {plan.keeper.name}"
+}
+
+fn status_of(ending: Ending, job: Str) -> Status {
+  claim is_true_status(result.label, ending.cluster, ending.cluster.coordinator.latest_attempt(job))
+
+  proof a_job_ends_only_on_its_last_attempt(ending.cluster, job)
+  coordinator = ending.cluster.coordinator
+  attempt = coordinator.latest_attempt(job)
+  if ending.cluster.plan(attempt) is none {
+    return if ending.refusals.has(job) { :refused } else { :not_started }
+  }
+
+  match (ending.cluster.outcome(attempt), ending.cluster.marker(attempt)) {
+    (some(:commit), _) => :committed
+    (some(:abort), _) => :aborted
+    (none, some(:commit)) => :committing
+    (none, some(marker)) if coordinator.attempt_after(attempt, marker) is not none => :retrying
+    (none, some(:abort(_))) => :aborting
+    (none, none) => :undecided
+  }
 }
 
 fn totals(ending: Ending) -> Text {
