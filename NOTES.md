@@ -27,7 +27,7 @@
 ## Other rules
 
 ### Waiting and giving up
-- An attempt has one timer, which repeats all of its unanswered requests, so a request that goes out
+- An attempt has one timer, which resends all of its unanswered requests, so a request that goes out
   between two rounds is repeated in the next. The wait is rounded down to whole milliseconds.
 - After a restart, the coordinator blocks an attempt only once the search has found no marker, however
   long that takes, so a late invoice may still commit.
