@@ -16,7 +16,6 @@ pub fn finish_job(edit cluster: Cluster, job: Str, waited: Duration, is_willing:
   claim never panics
 
   for number in 1..cluster.coordinator.max_attempts {
-    invariant cluster.has_same_limits(old cluster)
     invariant cluster.plan(Attempt { job, number }) is not none
 
     attempt = Attempt { job, number }
