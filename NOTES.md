@@ -35,8 +35,7 @@
   however long that takes.
 
 ### Declines and cancellations
-- An attempt that a preparer declines is blocked like any other, so every aborted attempt has an abort
-  marker. A keeper that declines saves one itself.
+- Every aborted attempt has an abort marker. A keeper that declines saves one itself.
 - Unless a job is cancelled, only the marker's reason decides whether it's tried again. So a decline
   that the coordinator forgets in a crash, or hears after it has given up, doesn't stop the next attempt.
   A keeper that would have declined, but gets a block first, saves the block's reason.

@@ -68,7 +68,7 @@ input:
     6 jobs: 3 committed, 2 aborted, 1 refused
 
 Each row shows a job's outcome, its marker and which system has it, and what each system has saved.
-A `-` means that the system has no part in the job.
+A `-` means that the system has no part in the job, or that the job was never begun.
 
 To watch a late invoice being turned away, message by message, or to try a random day, run these:
 
@@ -201,8 +201,10 @@ it was scheduled. The systems still agree, but an invoice can then beat a block 
 ## What's proved and what's only tested
 
 Here is the short answer for each rule that must always hold. The numbers are those in NOTES.md.
+The proofs rest on [a few assumptions](#what-the-proofs-take-for-granted).
 
-1. **A job commits everywhere exactly when its commit marker exists.** This is proved.
+1. **A job commits everywhere exactly when its commit marker exists.** This is proved. Until a system
+   hears of the marker, it holds its promise to commit.
 2. **Nothing aborts until a late invoice is impossible.** This is proved.
 3. **A job with two holdouts is refused before anything changes.** This is proved.
 4. **What's decided stays decided.** This is proved.
